@@ -1,0 +1,14 @@
+# Notes
+
+## Open questions
+- **Can a new variant break a consumer that has a fallback?** The spec says no. But a consumer may declare reads inside a case before the producer sends it, and then it handles that case itself and doesn't fall back. We take it to have no fallback for that one case, and report it if the new payload doesn't suit those reads. Staying silent would hide a real break.
+- **What are "the values it understands"?** We take them to be a type, or the names in an enumeration or a variant. Ranges of numbers and formats of text can't be declared.
+- **Is a change free if a consumer only loses something that it can do without?** We say yes, since nobody breaks. The report still names that consumer, apart from the broken ones.
+
+## Rules that must always hold
+1. If a proposed schema allows a record that a consumer can't read, that consumer is reported, at the field that's at fault.
+2. Removing a field that nobody reads is never reported as breaking.
+3. A new variant breaks only consumers that read that position and have no fallback.
+4. Withdrawing a consumer never adds an obligation.
+5. The obligations are enough, and no more than enough: a schema keeps them all exactly when it breaks nobody.
+6. A change that's listed as free breaks nobody.

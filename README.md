@@ -1,0 +1,3 @@
+# fieldneeds
+
+A Stet package that combines what consumers expect of a record, to show which producer changes would break whom, and the least that the producer must keep promising.

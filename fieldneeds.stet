@@ -1,0 +1,4 @@
+// Combines what consumers expect of a record, to show which producer changes would break whom, and
+// the least that the producer must keep promising.
+
+pub module
