@@ -2,3 +2,5 @@
 // the least that the producer must keep promising.
 
 pub module
+
+part src/paths
