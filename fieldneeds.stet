@@ -3,4 +3,4 @@
 
 pub module
 
-part src/paths
+part src/paths, src/schemas

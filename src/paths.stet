@@ -29,6 +29,8 @@ pub fn FieldPath.new(written: Str) -> FieldPath fails InvalidPath {
   FieldPath { steps: parse_hops(written).map(hop => hop.step) }
 }
 
+fn FieldPath.then(self, take step: Step) -> FieldPath { FieldPath { steps: @steps + [step] } }
+
 FieldPath is Shown {
   fn text(self) -> Text {
     if @steps.is_empty() { return "." }
