@@ -3,4 +3,4 @@
 
 pub module
 
-part src/paths, src/schemas
+part src/paths, src/schemas, src/promises

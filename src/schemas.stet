@@ -28,6 +28,8 @@ pub fn case(name: Str, take fields: List<Field> = []) -> Case {
   Case { name, payload: :record(fields) }
 }
 
+pub type Names = Set<Text> where it.size > 0
+
 // The outermost layer of a Shape: what's at one position, apart from what's inside it.
 pub type Kind =
   | anything
@@ -35,11 +37,11 @@ pub type Kind =
   | integer
   | number
   | text
-  | values(Set<Text>)
+  | values(Names)
   | record
   | list
   | map
-  | variant(Set<Text>)
+  | variant(Names)
 
 pub data Slot { kind: Kind, is_optional: Bool }
 
@@ -102,7 +104,7 @@ fn kind_of(shape: Shape, path: FieldPath) -> Kind fails InvalidSchema {
   }
 }
 
-fn checked_names(names: [Text], path: FieldPath) -> Set<Text> fails InvalidSchema {
+fn checked_names(names: [Text], path: FieldPath) -> Names fails InvalidSchema {
   if names.is_empty() { fail :no_names(path) }
 
   var seen = Set<Text>()
