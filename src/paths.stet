@@ -31,6 +31,12 @@ pub fn FieldPath.new(written: Str) -> FieldPath fails InvalidPath {
 
 fn FieldPath.then(self, take step: Step) -> FieldPath { FieldPath { steps: @steps + [step] } }
 
+fn FieldPath.first_steps(self, count: Size) -> FieldPath {
+  require count <= @steps.size
+
+  FieldPath { steps: @steps[..count] }
+}
+
 FieldPath is Shown {
   fn text(self) -> Text {
     if @steps.is_empty() { return "." }
