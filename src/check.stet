@@ -1,0 +1,74 @@
+// Testing a proposed schema against the consumers.
+
+part of fieldneeds
+
+// Why a consumer breaks at one position. `optional` means that it needs a field that may be left
+// out, and `unknown_names` has the values or cases that it has no fallback for.
+pub type Reason =
+  | missing
+  | optional
+  | wrong_kind(sent: Kind, allowed: Allowed)
+  | unknown_names(List<Text>)
+
+pub data Report {
+  // For each position at fault, the consumers that break there, and why.
+  breaks: Map<FieldPath, Map<Text, List<Reason>>>,
+}
+
+pub fn Report.is_safe(self) -> Bool { @breaks.is_empty() }
+
+// Each consumer that breaks anywhere, in order of name.
+pub fn Report.broken_consumers(self) -> List<Text> {
+  var names = Set<Text>()
+  for _, consumers in @breaks { names.extend(consumers.keys()) }
+  names.into_list().sorted()
+}
+
+pub fn Registry.check(self, proposed: Schema) -> Report {
+  Report { breaks: find_breaks(@needs(), proposed) }
+}
+
+fn find_breaks(
+  needs: Map<FieldPath, Map<Text, Promise>>,
+  schema: Schema,
+) -> Map<FieldPath, Map<Text, List<Reason>>> {
+  var breaks = Map<FieldPath, Map<Text, List<Reason>>>()
+  for path, readers in needs {
+    var broken = Map<Text, List<Reason>>()
+    for consumer, promise in readers {
+      reasons = schema.violations(path, promise)
+      if not reasons.is_empty() { broken[consumer] = reasons }
+    }
+
+    if not broken.is_empty() { breaks[path] = broken }
+  }
+
+  breaks
+}
+
+// The ways in which this schema doesn't keep a promise, which is none if it does.
+pub fn Schema.violations(self, path: FieldPath, promise: Promise) -> List<Reason> {
+  slot = @slots.get(path) else {
+    // If the record around the field isn't sent either, any fault is further out.
+    return if promise.is_required and @has_record_around(path) { [:missing] } else { [] }
+  }
+
+  var reasons = List<Reason>()
+  if promise.is_required and slot.is_optional { reasons.push(:optional) }
+  if not promise.allowed.admits(slot.kind) { reasons.push(mismatch(slot.kind, promise.allowed)) }
+  reasons
+}
+
+fn Schema.has_record_around(self, path: FieldPath) -> Bool {
+  not path.steps.is_empty()
+    and @slots.get(path.first_steps(path.steps.size - 1)) is some(outer)
+    and outer.kind is :record
+}
+
+fn mismatch(kind: Kind, allowed: Allowed) -> Reason {
+  match (kind, allowed) {
+    (:values(sent), :values(known)) | (:variant(sent), :cases(known)) =>
+      :unknown_names(sent.difference(known).into_list())
+    else => :wrong_kind(kind, allowed)
+  }
+}

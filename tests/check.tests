@@ -1,0 +1,75 @@
+import fieldneeds { Reason, Registry, Schema, case, optional, reads, required }
+import ./orders { bank, card, consumers, current, with_field, without }
+
+fn breaks(registry: Registry, proposed: Schema) -> List<(Text, Text, List<Reason>)> {
+  var rows = List<(Text, Text, List<Reason>)>()
+  for path, broken in registry.check(proposed).breaks {
+    for consumer, reasons in broken { rows.push(("{path}", consumer, reasons)) }
+  }
+
+  rows
+}
+
+test "the current schema is safe" { expect consumers().check(current()).is_safe() }
+
+test "removing a field breaks each consumer that needs it" {
+  report = consumers().check(without("id"))
+  expect not report.is_safe() and report.broken_consumers() == ["billing", "mailer"]
+  expect breaks(consumers(), without("id"))
+    == [("id", "billing", [:missing]), ("id", "mailer", [:missing])]
+}
+
+test "removing a field that's unread, or whose absence is tolerated, breaks nobody" {
+  expect consumers().check(without(each("legacy_code", "note"))).is_safe()
+}
+
+test "a fault is reported where it is, and not again at each field inside it" {
+  expect breaks(consumers(), without("customer")) == [("customer", "fraud", [:missing])]
+  expect breaks(consumers(), with_field(required("customer", :text)))
+    == [("customer", "fraud", [:wrong_kind(:text, :record)])]
+}
+
+test "a field can be at fault in two ways" {
+  expect breaks(consumers(), with_field(optional("total", :number)))
+    == [("total", "billing", [:optional, :wrong_kind(:number, :integer)])]
+}
+
+test "tolerating absence isn't tolerating another type" {
+  expect breaks(consumers(), with_field(optional("note", :boolean)))
+    == [("note", "mailer", [:wrong_kind(:boolean, :text)])]
+}
+
+test "a new value or case breaks only the reader with no fallback" {
+  expect breaks(consumers(), with_field(required("status", :values(["placed", "held", "paid"]))))
+    == [("status", "billing", [:unknown_names(["held"])])]
+  expect breaks(
+    consumers(),
+    with_field(required("payment", :variant([card(), bank(), case("cash")]))),
+  ) == [("payment", "billing", [:unknown_names(["cash"])])]
+}
+
+test "a read inside one case isn't affected by the others, or by losing that case" {
+  expect consumers()
+    .check(with_field(required("payment", :variant([card(), case("bank")]))))
+    .is_safe()
+  expect consumers().check(with_field(required("payment", :variant([bank()])))).is_safe()
+  expect breaks(consumers(), with_field(required("payment", :variant([case("card"), bank()]))))
+    == [("payment:card.last4", "fraud", [:missing])]
+}
+
+test "a consumer that's ready for a new case is held to what it reads there" {
+  var registry = Registry()
+  registry.declare("early", [reads("payment:cash.till", :integer)])
+  expect registry.check(current()).is_safe()
+  expect breaks(registry, with_field(required("payment", :variant([card(), case("cash")]))))
+    == [("payment:cash.till", "early", [:missing])]
+}
+
+test "a fallback in one read doesn't cover another read of the same position" {
+  var registry = Registry()
+  registry.declare("mixed", [
+    reads("status", :values_or_other([])),
+    reads("status", :values(["paid"])),
+  ])
+  expect breaks(registry, current()) == [("status", "mixed", [:unknown_names(["placed"])])]
+}
