@@ -1,0 +1,89 @@
+// Random shapes and consumers. There are only three names, so that they often meet.
+import fieldneeds { Case, Field, Shape, Step, Understands }
+import random { Rng }
+import ./model { Access, Team }
+
+const alphabet: List<Text> = ["a", "b", "c"]
+
+pub data World { shape: Shape, teams: List<Team> }
+
+// The teams mostly read what the shape has, and sometimes stray from it.
+pub fn random_world(edit rng: Rng) -> World {
+  shape = random_shape(edit rng, 3)
+  teams = ["x", "y", "z"].map(name => Team {
+    name,
+    accesses: List.filled_by(rng.below(4), _ => random_access(edit rng, shape)),
+  })
+
+  World { shape, teams }
+}
+
+fn some_names(edit rng: Rng) -> List<Text> {
+  chosen = 1 + rng.below(7)
+  alphabet.filter(name => (chosen >> (name[0] - 'a')) % 2 == 1)
+}
+
+pub fn random_shape(edit rng: Rng, depth: Int) -> Shape {
+  if depth == 0 or rng.below(depth + 2) == 0 {
+    leaves: List<Shape> = [
+      :anything,
+      :boolean,
+      :integer,
+      :number,
+      :text,
+      :values(some_names(edit rng)),
+    ]
+    return leaves[rng.below(leaves.size)]
+  }
+
+  match rng.below(7) {
+    0 => :list(random_shape(edit rng, depth - 1))
+    1 => :map(random_shape(edit rng, depth - 1))
+    2 | 3 => :variant(some_names(edit rng)
+      .map(name => Case { name, payload: random_shape(edit rng, depth - 1) }))
+    else => :record(some_names(edit rng).map(name => Field {
+      name,
+      shape: random_shape(edit rng, depth - 1),
+      is_optional: rng.below(4) == 0,
+    }))
+  }
+}
+
+fn random_access(edit rng: Rng, root: Shape) -> Access {
+  var steps = List<Step>(), may_be_absent = List<Bool>(), shape = root
+  loop {
+    if rng.below(10) == 0 { shape = random_shape(edit rng, 2) }
+    inside = parts(shape)
+    if inside.is_empty() or rng.below(5) == 0 { break }
+
+    (step, inner) = inside[rng.below(inside.size)]
+    may_be_absent.push(step is :field(_) and rng.below(2) == 0)
+    steps.push(step)
+    shape = inner
+  }
+
+  Access { steps, may_be_absent, understands: random_understanding(edit rng, shape) }
+}
+
+pub fn parts(shape: Shape) -> List<(Step, Shape)> {
+  match shape {
+    :record(fields) => fields.map(field => (Step.field(field.name), field.shape))
+    :variant(cases) => cases.map(one => (Step.case(one.name), one.payload))
+    :list(item) => [(:item, item)]
+    :map(item) => [(:entry, item)]
+    else => []
+  }
+}
+
+fn random_understanding(edit rng: Rng, shape: Shape) -> Understands {
+  names = alphabet.filter(_ => rng.below(5) > 0)
+  choices: List<Understands> = match shape {
+    :boolean => [:boolean, :anything]
+    :integer | :number => [:integer, :number]
+    :text | :values(_) => [:text, :values(names), :values_or_other(names)]
+    :variant(_) => [:cases(names), :cases_or_other(names)]
+    else => [:anything]
+  }
+
+  choices[rng.below(choices.size)]
+}
