@@ -3,4 +3,4 @@
 
 pub module
 
-part src/paths, src/schemas, src/promises, src/reads, src/registry, src/check
+part src/paths, src/schemas, src/promises, src/reads, src/registry, src/check, src/changes

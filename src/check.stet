@@ -13,6 +13,8 @@ pub type Reason =
 pub data Report {
   // For each position at fault, the consumers that break there, and why.
   breaks: Map<FieldPath, Map<Text, List<Reason>>>,
+  // For each position in the schema, the further changes that would break nobody, if there are any.
+  free: Map<FieldPath, List<Change>>,
 }
 
 pub fn Report.is_safe(self) -> Bool { @breaks.is_empty() }
@@ -25,7 +27,8 @@ pub fn Report.broken_consumers(self) -> List<Text> {
 }
 
 pub fn Registry.check(self, proposed: Schema) -> Report {
-  Report { breaks: find_breaks(@needs(), proposed) }
+  needs = @needs()
+  Report { breaks: find_breaks(needs, proposed), free: find_free(needs, proposed) }
 }
 
 fn find_breaks(

@@ -1,0 +1,73 @@
+// What the producer could change next, and whom each change would break.
+
+part of fieldneeds
+
+// The changes that let a position hold something that it couldn't before. Those that only narrow
+// it, such as requiring a field or dropping a case, never break anyone.
+//
+// `change_type` is to any other shape. `add_variant` adds a value to an enumeration, or a case that
+// no consumer reads into yet.
+pub type Change = remove | make_optional | change_type | allow_fractions | add_variant
+
+fn possible_changes(path: FieldPath, slot: Slot) -> List<Change> {
+  Change.all.filter(change => change.applies_to(path, slot))
+}
+
+fn Change.applies_to(self, path: FieldPath, slot: Slot) -> Bool {
+  is_field = path.steps.last() is some(:field(_))
+  match self {
+    :remove => is_field
+    :make_optional => is_field and not slot.is_optional
+    :change_type => true
+    :allow_fractions => slot.kind is :integer
+    :add_variant => slot.kind is :values(_) | :variant(_)
+  }
+}
+
+fn Promise.survives(self, change: Change) -> Bool {
+  match change {
+    :remove | :make_optional => not @is_required
+    :change_type => @allowed is :anything
+    :allow_fractions => @allowed is :anything | :number
+    :add_variant => @allowed is :anything | :text | :variant
+  }
+}
+
+pub data Impact { path: FieldPath, change: Change, breaks: List<Text> }
+
+// Each change that could be made to a schema, in the schema's order, with those that it would
+// break.
+pub fn Registry.impacts(self, schema: Schema) -> List<Impact> {
+  needs = @needs()
+  var impacts = List<Impact>()
+  for path, slot in schema.slots {
+    for change in possible_changes(path, slot) {
+      impacts.push(Impact { path, change, breaks: broken_by(needs, path, change) })
+    }
+  }
+
+  impacts
+}
+
+fn broken_by(
+  needs: Map<FieldPath, Map<Text, Promise>>,
+  path: FieldPath,
+  change: Change,
+) -> List<Text> {
+  readers = needs.get(path) else return []
+  readers.filter((_, promise) => not promise.survives(change)).keys()
+}
+
+fn find_free(
+  needs: Map<FieldPath, Map<Text, Promise>>,
+  schema: Schema,
+) -> Map<FieldPath, List<Change>> {
+  var free = Map<FieldPath, List<Change>>()
+  for path, slot in schema.slots {
+    changes =
+      possible_changes(path, slot).filter(change => broken_by(needs, path, change).is_empty())
+    if not changes.is_empty() { free[path] = changes }
+  }
+
+  free
+}
