@@ -3,4 +3,11 @@
 
 pub module
 
-part src/paths, src/schemas, src/promises, src/reads, src/registry, src/check, src/changes
+part src/paths
+part src/schemas
+part src/promises
+part src/reads
+part src/registry
+part src/check
+part src/changes
+part src/notices

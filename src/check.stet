@@ -13,6 +13,8 @@ pub type Reason =
 pub data Report {
   // For each position at fault, the consumers that break there, and why.
   breaks: Map<FieldPath, Map<Text, List<Reason>>>,
+  // The same for consumers that don't break at a position, but go without it or use their fallback.
+  notices: Map<FieldPath, Map<Text, List<Notice>>>,
   // For each position in the schema, the further changes that would break nobody, if there are any.
   free: Map<FieldPath, List<Change>>,
 }
@@ -28,7 +30,9 @@ pub fn Report.broken_consumers(self) -> List<Text> {
 
 pub fn Registry.check(self, proposed: Schema) -> Report {
   needs = @needs()
-  Report { breaks: find_breaks(needs, proposed), free: find_free(needs, proposed) }
+  breaks = find_breaks(needs, proposed)
+  notices = find_notices(@consumers, proposed, breaks)
+  Report { breaks, notices, free: find_free(needs, proposed) }
 }
 
 fn find_breaks(

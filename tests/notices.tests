@@ -1,0 +1,46 @@
+import fieldneeds { Notice, Registry, Schema, case, optional, reads, required }
+import ./orders { bank, card, consumers, current, with_field, without }
+
+fn notices(registry: Registry, proposed: Schema) -> List<(Text, Text, List<Notice>)> {
+  var rows = List<(Text, Text, List<Notice>)>()
+  for path, affected in registry.check(proposed).notices {
+    for consumer, found in affected { rows.push(("{path}", consumer, found)) }
+  }
+
+  rows
+}
+
+test "there's no notice when everyone gets what they read" {
+  expect notices(consumers(), current()) == []
+  expect notices(consumers(), without("legacy_code")) == []
+}
+
+test "a consumer that tolerates a removal is still named" {
+  expect notices(consumers(), without("note")) == [("note", "mailer", [:never_sent])]
+}
+
+test "so is one that reads inside a dropped case" {
+  expect notices(consumers(), with_field(required("payment", :variant([bank()]))))
+    == [("payment:card", "fraud", [:never_sent])]
+}
+
+test "so is one whose fallback would be used" {
+  expect notices(consumers(), with_field(required("payment", :variant([card(), case("cash")]))))
+    == [("payment", "mailer", [:falls_back(["cash"])])]
+  expect notices(consumers(), with_field(required("status", :values(["paid", "held"]))))
+    == [("status", "mailer", [:falls_back(["held"])])]
+  expect notices(consumers(), with_field(required("status", :text)))
+    == [("status", "mailer", [:open_text])]
+}
+
+test "a break isn't repeated as a notice" {
+  expect notices(consumers(), without(each("id", "customer", "payment"))) == []
+  expect notices(consumers(), with_field(required("customer", :text))) == []
+  expect notices(consumers(), with_field(optional("status", :text))) == []
+}
+
+test "several reads under one absent field make one notice" {
+  var registry = Registry()
+  registry.declare("gifts", [reads("gift?.from", :text), reads("gift?.message", :text)])
+  expect notices(registry, current()) == [("gift", "gifts", [:never_sent])]
+}
