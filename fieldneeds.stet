@@ -3,7 +3,7 @@
 
 pub module
 
-part src/paths
+part src/paths, src/wording
 part src/schemas
 part src/promises
 part src/reads

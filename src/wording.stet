@@ -1,0 +1,104 @@
+// Promises and reports in words, for a person to read.
+
+part of fieldneeds
+
+// Names come from other teams, so any that could be mistaken for the text around it is quoted.
+fn listed(names: [Text]) -> Text { names.sorted().map(name => written_name(name)).join(", ") }
+
+Kind is Shown {
+  fn text(self) -> Text {
+    match self {
+      :anything => "anything"
+      :boolean => "a boolean"
+      :integer => "an integer"
+      :number => "a number"
+      :text => "text"
+      :values(_) => "an enumeration"
+      :record => "a record"
+      :list => "a list"
+      :map => "a map"
+      :variant(_) => "a variant"
+    }
+  }
+}
+
+Allowed is Shown {
+  fn text(self) -> Text {
+    match self {
+      :anything => "anything"
+      :boolean => "a boolean"
+      :integer => "an integer"
+      :number => "a number"
+      :text => "text"
+      :values(names) => "a value among ({listed(names.keys())})"
+      :record => "a record"
+      :list => "a list"
+      :map => "a map"
+      :variant => "a variant"
+      :cases(names) => "a case among ({listed(names.keys())})"
+      :nothing => "something impossible (the expectations conflict)"
+    }
+  }
+}
+
+Promise is Shown {
+  fn text(self) -> Text {
+    if @is_required { "always sent, as {@allowed}" } else { "if sent, {@allowed}" }
+  }
+}
+
+Obligation is Shown {
+  fn text(self) -> Text { "{@promise}, for {listed(@owed_to)}" }
+}
+
+Reason is Shown {
+  fn text(self) -> Text {
+    match self {
+      :missing => "needs it, but it's never sent"
+      :optional => "needs it, but it may be left out"
+      :wrong_kind(sent, allowed) => "needs {allowed}, but may get {sent}"
+      :unknown_names(names) => "has no fallback for {listed(names)}"
+    }
+  }
+}
+
+Notice is Shown {
+  fn text(self) -> Text {
+    match self {
+      :never_sent => "reads it, but would never get it"
+      :falls_back(names) => "would fall back for {listed(names)}"
+      :open_text => "would fall back for any text that it doesn't know"
+    }
+  }
+}
+
+Change is Shown {
+  fn text(self) -> Text { @name.replace("_", " ") }
+}
+
+// The lines are sorted, so the text doesn't depend on the order in which consumers were declared.
+Report is Shown {
+  fn text(self) -> Text {
+    free = @free.map((path, changes) => "{path}: {changes.map(change => "{change}").join(", ")}")
+    [
+      section("Breaks", consumer_lines(@breaks)),
+      section("Affected, but not broken", consumer_lines(@notices)),
+      section("Free to change", free),
+    ].join("\n")
+  }
+}
+
+fn consumer_lines<T: Shown>(by_field: Map<FieldPath, Map<Text, List<T>>>) -> List<Text> {
+  var lines = List<Text>()
+  for path, consumers in by_field {
+    for consumer, findings in consumers {
+      for finding in findings { lines.push("{path}: {written_name(consumer)} {finding}") }
+    }
+  }
+
+  lines
+}
+
+fn section(title: Str, lines: [Text]) -> Text {
+  if lines.is_empty() { "{title}: none" } else { "{title}:\n  {lines.sorted().join("\n  ")}" }
+}
