@@ -3,7 +3,7 @@
 
 pub module
 
-part src/paths, src/wording
+part src/paths
 part src/schemas
 part src/promises
 part src/reads
@@ -11,3 +11,5 @@ part src/registry
 part src/check
 part src/changes
 part src/notices
+part src/wording
+part src/meaning

@@ -37,6 +37,10 @@ pub fn Allowed.admits(self, kind: Kind) -> Bool {
 
 // Allows just what both allow.
 fn Allowed.narrowed_by(self, other: Allowed) -> Allowed {
+  claim every kind: Kind {
+    result.admits(kind) == (@admits(kind) and other.admits(kind))
+  }
+
   match (self, other) {
     (:anything, _) | (:number, :integer) | (:text, :values(_)) | (:variant, :cases(_)) => other
     (_, :anything) | (:integer, :number) | (:values(_), :text) | (:cases(_), :variant) => self

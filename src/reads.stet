@@ -38,6 +38,11 @@ pub fn reads(written: Str, take understands: Understands) -> Read fails InvalidP
 fn Read.promise_at(self, depth: Size) -> Promise {
   require depth <= @path.steps.size
 
+  claim result.is_required == @demands(@path.first_steps(depth))
+  claim every kind: Kind {
+    result.allowed.admits(kind) == @accepts(@path.first_steps(depth), kind)
+  }
+
   Promise {
     is_required: depth > 0
       and @path.steps[depth - 1] is :field(_)
@@ -61,6 +66,8 @@ fn Step.container(self) -> Allowed {
 }
 
 fn Understands.allowed(self) -> Allowed {
+  claim every kind: Kind { result.admits(kind) == @covers(kind) }
+
   match self {
     :anything => :anything
     :boolean => :boolean
@@ -75,13 +82,68 @@ fn Understands.allowed(self) -> Allowed {
 
 // What one consumer needs of each position that it reads, or passes through on the way.
 fn promises_for(declared: [Read]) -> Map<FieldPath, Promise> {
+  claim every path: FieldPath {
+    result.has(path) == any one in declared { one.visits(path) }
+  }
+
+  claim every path: FieldPath { (result.get(path) else Promise {}).sums_up(declared, path) }
+
   var promises = Map<FieldPath, Promise>()
-  for one in declared {
-    for depth in 0..=one.path.steps.size {
-      edit promise = promises.get_or_insert(one.path.first_steps(depth), Promise {})
-      promise = promise.joined_with(one.promise_at(depth))
+  for at, one in declared {
+    invariant every path: FieldPath {
+      promises.has(path) == any done in declared[..at] { done.visits(path) }
     }
+
+    invariant every path: FieldPath {
+      (promises.get(path) else Promise {}).sums_up(declared[..at], path)
+    }
+
+    add_promises(edit promises, one)
   }
 
   promises
+}
+
+fn add_promises(edit promises: Map<FieldPath, Promise>, one: Read) {
+  claim every path: FieldPath {
+    promises.has(path) == ((old promises).has(path) or one.visits(path))
+  }
+
+  claim every path: FieldPath {
+    takes_in(
+      promises.get(path) else Promise {},
+      (old promises).get(path) else Promise {},
+      one,
+      path,
+    )
+  }
+
+  for depth in 0..one.path.steps.size + 1 {
+    invariant every path: FieldPath {
+      promises.has(path)
+        == ((old promises).has(path) or (one.visits(path) and path.steps.size < depth))
+    }
+
+    invariant every path: FieldPath {
+      if path.steps.size < depth {
+        takes_in(
+          promises.get(path) else Promise {},
+          (old promises).get(path) else Promise {},
+          one,
+          path,
+        )
+      } else {
+        identical(promises.get(path), (old promises).get(path))
+      }
+    }
+
+    edit promise = promises.get_or_insert(one.path.first_steps(depth), Promise {})
+    promise = promise.joined_with(one.promise_at(depth))
+  }
+}
+
+spec fn takes_in(after: Promise, before: Promise, one: Read, path: FieldPath) -> Bool {
+  after.is_required == (before.is_required or one.demands(path)) and every kind: Kind {
+    after.allowed.admits(kind) == (before.allowed.admits(kind) and one.accepts(path, kind))
+  }
 }
