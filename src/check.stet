@@ -29,6 +29,13 @@ pub fn Report.broken_consumers(self) -> List<Text> {
 }
 
 pub fn Registry.check(self, proposed: Schema) -> Report {
+  claim every path: FieldPath, consumer: Text {
+    result.blames(path, consumer) == any one in @reads_of(consumer) { one.fails_at(proposed, path) }
+  }
+
+  claim result.is_safe()
+    == every path: FieldPath, consumer: Text { not result.blames(path, consumer) }
+
   needs = @needs()
   breaks = find_breaks(needs, proposed)
   notices = find_notices(@consumers, proposed, breaks)
@@ -39,22 +46,45 @@ fn find_breaks(
   needs: Map<FieldPath, Map<Text, Promise>>,
   schema: Schema,
 ) -> Map<FieldPath, Map<Text, List<Reason>>> {
+  claim every path: FieldPath, consumer: Text {
+    (entry_at(result, path, consumer) is not none)
+      == (entry_at(needs, path, consumer) is some(promise) and not schema.keeps(path, promise))
+  }
+
+  claim every _, broken in result { not broken.is_empty() }
+
   var breaks = Map<FieldPath, Map<Text, List<Reason>>>()
   for path, readers in needs {
-    var broken = Map<Text, List<Reason>>()
-    for consumer, promise in readers {
-      reasons = schema.violations(path, promise)
-      if not reasons.is_empty() { broken[consumer] = reasons }
-    }
-
+    broken = breaks_at(path, readers, schema)
     if not broken.is_empty() { breaks[path] = broken }
   }
 
   breaks
 }
 
+fn breaks_at(
+  path: FieldPath,
+  readers: Map<Text, Promise>,
+  schema: Schema,
+) -> Map<Text, List<Reason>> {
+  claim every consumer: Text {
+    result.has(consumer)
+      == (readers.get(consumer) is some(promise) and not schema.keeps(path, promise))
+  }
+
+  var broken = Map<Text, List<Reason>>()
+  for consumer, promise in readers {
+    reasons = schema.violations(path, promise)
+    if not reasons.is_empty() { broken[consumer] = reasons }
+  }
+
+  broken
+}
+
 // The ways in which this schema doesn't keep a promise, which is none if it does.
 pub fn Schema.violations(self, path: FieldPath, promise: Promise) -> List<Reason> {
+  claim result.is_empty() == @keeps(path, promise)
+
   slot = @slots.get(path) else {
     // If the record around the field isn't sent either, any fault is further out.
     return if promise.is_required and @has_record_around(path) { [:missing] } else { [] }

@@ -45,3 +45,55 @@ pub spec fn Promise.sums_up(self, declared: [Read], path: FieldPath) -> Bool {
     @allowed.admits(kind) == every one in declared { one.accepts(path, kind) }
   }
 }
+
+// What a consumer has declared, which is nothing if it isn't in the registry.
+pub spec fn Registry.reads_of(self, consumer: Text) -> [Read] { @consumers.get(consumer) else [] }
+
+// The promise is what all the consumers together need of this position, and no more.
+pub spec fn Promise.serves(self, registry: Registry, path: FieldPath) -> Bool {
+  @is_required == (any _, declared in registry.consumers {
+    any one in declared { one.demands(path) }
+  })
+    and every kind: Kind {
+      @allowed.admits(kind) == every _, declared in registry.consumers {
+        every one in declared { one.accepts(path, kind) }
+      }
+    }
+}
+
+// What's owed at a position, which is the empty promise if no obligation is listed.
+pub spec fn owed_at(obligations: Map<FieldPath, Obligation>, path: FieldPath) -> Promise {
+  obligations.get(path)?.promise else Promise {}
+}
+
+// Looks up one consumer at one position.
+pub spec fn entry_at<T: Copy>(
+  by_field: Map<FieldPath, Map<Text, T>>,
+  path: FieldPath,
+  consumer: Text,
+) -> T? {
+  (try by_field.get(path)).get(consumer)
+}
+
+// A read can fail at this position on some record that the schema allows.
+pub spec fn Read.fails_at(self, schema: Schema, path: FieldPath) -> Bool {
+  slot = schema.slots.get(path) else return @demands(path) and schema.sends_record_around(path)
+  (slot.is_optional and @demands(path)) or not @accepts(path, slot.kind)
+}
+
+pub spec fn Schema.sends_record_around(self, path: FieldPath) -> Bool {
+  path.steps.size > 0 and @slots.get(path.parent()) is some(outer) and outer.kind is :record
+}
+
+pub spec fn FieldPath.parent(self) -> FieldPath {
+  FieldPath { steps: @steps[..max(@steps.size - 1, 0)] }
+}
+
+pub spec fn Schema.keeps(self, path: FieldPath, promise: Promise) -> Bool {
+  slot = @slots.get(path) else return not (promise.is_required and @sends_record_around(path))
+  not (slot.is_optional and promise.is_required) and promise.allowed.admits(slot.kind)
+}
+
+pub spec fn Report.blames(self, path: FieldPath, consumer: Text) -> Bool {
+  entry_at(@breaks, path, consumer) is not none
+}

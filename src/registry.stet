@@ -8,11 +8,21 @@ pub fn Registry.new() -> Registry { Registry { consumers: Map() } }
 
 // Sets all that a consumer reads, in place of anything that it declared before.
 pub fn Registry.declare(edit self, consumer: Str, take declared: List<Read>) {
+  claim identical(@consumers.get(consumer), some(old declared))
+  claim every other: Text {
+    other == consumer or identical(@consumers.get(other), (old @consumers).get(other))
+  }
+
   @consumers[consumer] = declared
 }
 
 // Returns false if there was no such consumer.
 pub fn Registry.withdraw(edit self, consumer: Str) -> Bool {
+  claim result == (old @consumers).has(consumer) and not @consumers.has(consumer)
+  claim every other: Text {
+    other == consumer or identical(@consumers.get(other), (old @consumers).get(other))
+  }
+
   was_declared = @consumers.has(consumer)
   @consumers.retain((name, _) => name != consumer)  // This keeps the others in order.
   was_declared
@@ -20,14 +30,67 @@ pub fn Registry.withdraw(edit self, consumer: Str) -> Bool {
 
 // For each position that's read or passed through, who does so, and what each of them needs.
 pub fn Registry.needs(self) -> Map<FieldPath, Map<Text, Promise>> {
+  claim every path: FieldPath, consumer: Text {
+    lists_need(result, path, consumer, @reads_of(consumer))
+  }
+
   var needs = Map<FieldPath, Map<Text, Promise>>()
   for consumer, declared in @consumers {
-    for path, promise in promises_for(declared) {
-      needs.get_or_insert(path, Map())[consumer] = promise
+    invariant every path: FieldPath, name: Text {
+      if _rest.has(name) {
+        entry_at(needs, path, name) is none
+      } else {
+        lists_need(needs, path, name, @reads_of(name))
+      }
     }
+
+    add_needs(edit needs, consumer, promises_for(declared))
   }
 
   needs
+}
+
+spec fn lists_need(
+  needs: Map<FieldPath, Map<Text, Promise>>,
+  path: FieldPath,
+  consumer: Text,
+  declared: [Read],
+) -> Bool {
+  need = entry_at(needs, path, consumer)
+  (need is not none) == (any one in declared { one.visits(path) })
+    and (need else Promise {}).sums_up(declared, path)
+}
+
+fn add_needs(
+  edit needs: Map<FieldPath, Map<Text, Promise>>,
+  consumer: Text,
+  promises: Map<FieldPath, Promise>,
+) {
+  claim every path: FieldPath, name: Text {
+    identical(
+      entry_at(needs, path, name),
+      if name == consumer and promises.has(path) {
+        promises.get(path)
+      } else {
+        entry_at(old needs, path, name)
+      },
+    )
+  }
+
+  for path, promise in promises {
+    invariant every at: FieldPath, name: Text {
+      identical(
+        entry_at(needs, at, name),
+        if name == consumer and promises.has(at) and not _rest.has(at) {
+          promises.get(at)
+        } else {
+          entry_at(old needs, at, name)
+        },
+      )
+    }
+
+    needs.get_or_insert(path, Map())[consumer] = promise
+  }
 }
 
 pub data Obligation { promise: Promise, owed_to: List<Text> }
@@ -37,6 +100,8 @@ pub data Obligation { promise: Promise, owed_to: List<Text> }
 // An obligation inside a case stays even if another consumer rules that case out. Otherwise it
 // would appear when that other consumer withdrew.
 pub fn Registry.obligations(self) -> Map<FieldPath, Obligation> {
+  claim every path: FieldPath { owed_at(result, path).serves(self, path) }
+
   var obligations = Map<FieldPath, Obligation>()
   for path, readers in @needs() {
     obligation = combined(readers)
@@ -47,6 +112,14 @@ pub fn Registry.obligations(self) -> Map<FieldPath, Obligation> {
 }
 
 fn combined(readers: Map<Text, Promise>) -> Obligation {
+  claim result.promise.is_required == any _, needed in readers { needed.is_required }
+  claim every kind: Kind {
+    result.promise.allowed.admits(kind)
+      == every _, needed in readers { needed.allowed.admits(kind) }
+  }
+
+  claim if result.owed_to.is_empty() { result.promise.is_empty() }
+
   var promise = Promise {}, owed_to = List<Text>()
   for consumer, needed in readers {
     if needed.is_empty() { continue }
