@@ -13,3 +13,4 @@ part src/changes
 part src/notices
 part src/wording
 part src/meaning
+part laws/changes

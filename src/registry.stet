@@ -101,6 +101,7 @@ pub data Obligation { promise: Promise, owed_to: List<Text> }
 // would appear when that other consumer withdrew.
 pub fn Registry.obligations(self) -> Map<FieldPath, Obligation> {
   claim every path: FieldPath { owed_at(result, path).serves(self, path) }
+  claim every _, obligation in result { not obligation.promise.is_empty() }
 
   var obligations = Map<FieldPath, Obligation>()
   for path, readers in @needs() {
@@ -118,7 +119,7 @@ fn combined(readers: Map<Text, Promise>) -> Obligation {
       == every _, needed in readers { needed.allowed.admits(kind) }
   }
 
-  claim if result.owed_to.is_empty() { result.promise.is_empty() }
+  claim result.owed_to.is_empty() == result.promise.is_empty()
 
   var promise = Promise {}, owed_to = List<Text>()
   for consumer, needed in readers {
