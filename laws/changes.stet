@@ -9,9 +9,7 @@ pub proof fn removing_an_unread_field_breaks_nobody(
   field: FieldPath,
 ) {
   require after.removes(before, field)
-  require every _, declared in registry.consumers {
-    every one in declared { not one.visits(field) }
-  }
+  require registry.nobody_reads(field)
 
   claim every path: FieldPath, consumer: Text {
     registry.check(after).blames(path, consumer) == registry.check(before).blames(path, consumer)
@@ -88,6 +86,55 @@ pub proof fn the_obligations_are_just_enough(registry: Registry, schema: Schema)
     == every path, obligation in registry.obligations() { schema.keeps(path, obligation.promise) }
 }
 
+pub proof fn a_free_change_breaks_nobody(
+  registry: Registry,
+  before: Schema,
+  after: Schema,
+  position: FieldPath,
+  change: Change,
+  name: Text,
+  path: FieldPath,
+  consumer: Text,
+) {
+  require after.makes(change, before, position, name)
+  require every one in registry.reads_of(consumer) {
+    change is not :add_variant or not one.path.enters(position, name)
+  }
+
+  claim if is_listed(registry.check(before).free, position, change)
+      and registry.check(after).blames(path, consumer) {
+    registry.check(before).blames(path, consumer)
+  }
+
+  if registry.reads_of(consumer).first_where(one => one.fails_at(after, path)) is some(failing) {
+    free_change_for_one_read(failing, before, after, position, change, name, path)
+  }
+}
+
+proof fn free_change_for_one_read(
+  one: Read,
+  before: Schema,
+  after: Schema,
+  position: FieldPath,
+  change: Change,
+  name: Text,
+  path: FieldPath,
+) {
+  require after.makes(change, before, position, name)
+  require change is not :add_variant or not one.path.enters(position, name)
+
+  claim if one.withstands(position, change) and one.fails_at(after, path) {
+    one.fails_at(before, path)
+  } by {
+    cases change
+  }
+
+  // A read that goes further would need a particular kind of value here.
+  prove if one.accepts(position, :anything) and one.visits(position) {
+    one.path.steps.size == position.steps.size
+  }
+}
+
 spec fn Read.has_no_fallback_at(self, position: FieldPath) -> Bool {
   @path == position and @understands is :values(_) | :cases(_)
 }
@@ -125,4 +172,32 @@ spec fn Schema.adds_variant(self, before: Schema, position: FieldPath, name: Tex
   has_one_more and now.is_optional == was.is_optional and every path: FieldPath {
     path == position or path.enters(position, name) or @agrees_at(before, path)
   }
+}
+
+// `name` is the variant that `add_variant` adds.
+spec fn Schema.makes(
+  self,
+  change: Change,
+  before: Schema,
+  position: FieldPath,
+  name: Text,
+) -> Bool {
+  opaque
+
+  was = before.slots.get(position) else return false
+  match change {
+    :remove => @removes(before, position)
+    :make_optional => @replaces_slot(before, position, Slot { ..was, is_optional: true })
+    :allow_fractions =>
+      was.kind is :integer and @replaces_slot(before, position, Slot { ..was, kind: :number })
+    :add_variant => @adds_variant(before, position, name)
+    :change_type => @slots.get(position) is some(now)
+      and now.is_optional == was.is_optional
+      and every path: FieldPath { path.is_within(position) or @agrees_at(before, path) }
+  }
+}
+
+spec fn Schema.replaces_slot(self, before: Schema, position: FieldPath, slot: Slot) -> Bool {
+  identical(@slots.get(position), some(slot))
+    and every path: FieldPath { path == position or @agrees_at(before, path) }
 }

@@ -54,6 +54,8 @@ fn broken_by(
   path: FieldPath,
   change: Change,
 ) -> List<Text> {
+  claim result.is_empty() == all_survive(needs, path, change)
+
   readers = needs.get(path) else return []
   readers.filter((_, promise) => not promise.survives(change)).keys()
 }
@@ -62,12 +64,52 @@ fn find_free(
   needs: Map<FieldPath, Map<Text, Promise>>,
   schema: Schema,
 ) -> Map<FieldPath, List<Change>> {
+  claim every path: FieldPath, change: Change {
+    is_listed(result, path, change) == is_free(needs, schema, path, change)
+  }
+
   var free = Map<FieldPath, List<Change>>()
   for path, slot in schema.slots {
-    changes =
-      possible_changes(path, slot).filter(change => broken_by(needs, path, change).is_empty())
+    invariant every at: FieldPath, change: Change {
+      is_listed(free, at, change) == (not _rest.has(at) and is_free(needs, schema, at, change))
+    }
+
+    changes = free_changes(needs, path, slot)
     if not changes.is_empty() { free[path] = changes }
   }
 
   free
+}
+
+fn free_changes(
+  needs: Map<FieldPath, Map<Text, Promise>>,
+  path: FieldPath,
+  slot: Slot,
+) -> List<Change> {
+  claim every change: Change {
+    result.has(change) == (change.applies_to(path, slot) and all_survive(needs, path, change))
+  }
+
+  possible_changes(path, slot).filter(change => broken_by(needs, path, change).is_empty())
+}
+
+spec fn is_free(
+  needs: Map<FieldPath, Map<Text, Promise>>,
+  schema: Schema,
+  path: FieldPath,
+  change: Change,
+) -> Bool {
+  schema.slots.get(path) is some(slot)
+    and change.applies_to(path, slot)
+    and all_survive(needs, path, change)
+}
+
+spec fn all_survive(
+  needs: Map<FieldPath, Map<Text, Promise>>,
+  path: FieldPath,
+  change: Change,
+) -> Bool {
+  every consumer: Text {
+    (entry_at(needs, path, consumer) else Promise {}).survives(change)
+  }
 }

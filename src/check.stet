@@ -36,6 +36,20 @@ pub fn Registry.check(self, proposed: Schema) -> Report {
   claim result.is_safe()
     == every path: FieldPath, consumer: Text { not result.blames(path, consumer) }
 
+  claim every path: FieldPath, change: Change, consumer: Text {
+    if is_listed(result.free, path, change) {
+      every one in @reads_of(consumer) { one.withstands(path, change) }
+    }
+  }
+
+  claim every path, slot in proposed.slots {
+    if @nobody_reads(path) {
+      every change: Change {
+        is_listed(result.free, path, change) == change.applies_to(path, slot)
+      }
+    }
+  }
+
   needs = @needs()
   breaks = find_breaks(needs, proposed)
   notices = find_notices(@consumers, proposed, breaks)

@@ -49,6 +49,12 @@ pub spec fn Promise.sums_up(self, declared: [Read], path: FieldPath) -> Bool {
 // What a consumer has declared, which is nothing if it isn't in the registry.
 pub spec fn Registry.reads_of(self, consumer: Text) -> [Read] { @consumers.get(consumer) else [] }
 
+pub spec fn Registry.nobody_reads(self, path: FieldPath) -> Bool {
+  every _, declared in @consumers {
+    every one in declared { not one.visits(path) }
+  }
+}
+
 // The promise is what all the consumers together need of this position, and no more.
 pub spec fn Promise.serves(self, registry: Registry, path: FieldPath) -> Bool {
   @is_required == (any _, declared in registry.consumers {
@@ -77,6 +83,8 @@ pub spec fn entry_at<T: Copy>(
 
 // A read can fail at this position on some record that the schema allows.
 pub spec fn Read.fails_at(self, schema: Schema, path: FieldPath) -> Bool {
+  opaque
+
   slot = schema.slots.get(path) else return @demands(path) and schema.sends_record_around(path)
   (slot.is_optional and @demands(path)) or not @accepts(path, slot.kind)
 }
@@ -96,4 +104,20 @@ pub spec fn Schema.keeps(self, path: FieldPath, promise: Promise) -> Bool {
 
 pub spec fn Report.blames(self, path: FieldPath, consumer: Text) -> Bool {
   entry_at(@breaks, path, consumer) is not none
+}
+
+// The read is indifferent to whatever this change would let through.
+pub spec fn Read.withstands(self, path: FieldPath, change: Change) -> Bool {
+  opaque
+
+  match change {
+    :remove | :make_optional => not @demands(path)
+    :change_type => every kind: Kind { @accepts(path, kind) }
+    :allow_fractions => @accepts(path, :number)
+    :add_variant => @accepts(path, :text) or every names: Names { @accepts(path, :variant(names)) }
+  }
+}
+
+pub spec fn is_listed(free: Map<FieldPath, List<Change>>, path: FieldPath, change: Change) -> Bool {
+  free.get(path) is some(changes) and changes.has(change)
 }
