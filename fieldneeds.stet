@@ -14,3 +14,4 @@ part src/notices
 part src/wording
 part src/meaning
 part laws/changes
+part laws/records
