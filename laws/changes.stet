@@ -38,23 +38,6 @@ pub proof fn a_new_variant_breaks_only_readers_without_a_fallback(
     if one.fails_at(after, path) and not one.fails_at(before, path) {
       one.has_no_fallback_at(position) or one.path.enters(position, name)
     }
-  } by {
-    new_variant_for_one_read(one, before, after, position, name, path)
-  }
-}
-
-proof fn new_variant_for_one_read(
-  one: Read,
-  before: Schema,
-  after: Schema,
-  position: FieldPath,
-  name: Text,
-  path: FieldPath,
-) {
-  require after.adds_variant(before, position, name)
-
-  claim if one.fails_at(after, path) and not one.fails_at(before, path) {
-    one.has_no_fallback_at(position) or one.path.enters(position, name)
   }
 }
 
@@ -125,8 +108,6 @@ proof fn free_change_for_one_read(
 
   claim if one.withstands(position, change) and one.fails_at(after, path) {
     one.fails_at(before, path)
-  } by {
-    cases change
   }
 
   // A read that goes further would need a particular kind of value here.

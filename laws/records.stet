@@ -30,13 +30,7 @@ pub proof fn an_unreported_consumer_can_read_every_record(
   }
 
   if registry.check(schema) returns report {
-    if report.clears(consumer) {
-      prove every path: FieldPath { not one.fails_at(schema, path) } by {
-        prove not report.blames(path, consumer)
-      }
-
-      reads_from_depth(one, schema, record, 0)
-    }
+    if report.clears(consumer) { reads_from_depth(one, schema, record, 0) }
   }
 }
 
@@ -130,13 +124,7 @@ proof fn reads_from_depth(one: Read, schema: Schema, value: Value, depth: Size) 
 
   claim one.succeeds_on(value, depth)
 
-  spec here = one.path.first_steps(depth)
-  prove not one.fails_at(schema, here)
   if one.path.steps.get(depth) is some(step) {
-    spec inner = one.path.first_steps(depth + 1)
-    prove inner.follows(here, step) and inner.parent() == here
-    prove not one.fails_at(schema, inner)
-    prove schema.slots.get(here) is some(slot) and step.leads_into(slot.kind)
     match (step, value) {
       (:item, :list(items)) | (:entry, :map(items)) => prove every item in items {
         one.succeeds_on(item, depth + 1)
@@ -147,7 +135,6 @@ proof fn reads_from_depth(one: Read, schema: Schema, value: Value, depth: Size) 
         reads_from_depth(one, schema, payload, depth + 1)
       }
       (:field(name), :record(members)) => {
-        prove one.may_be_absent[depth] or any member in members { member.name == name }
         prove every member in members {
           if member.name == name { one.succeeds_on(member.value, depth + 1) }
         } by {

@@ -89,17 +89,7 @@ fn promises_for(declared: [Read]) -> Map<FieldPath, Promise> {
   claim every path: FieldPath { (result.get(path) else Promise {}).sums_up(declared, path) }
 
   var promises = Map<FieldPath, Promise>()
-  for at, one in declared {
-    invariant every path: FieldPath {
-      promises.has(path) == any done in declared[..at] { done.visits(path) }
-    }
-
-    invariant every path: FieldPath {
-      (promises.get(path) else Promise {}).sums_up(declared[..at], path)
-    }
-
-    add_promises(edit promises, one)
-  }
+  for one in declared { add_promises(edit promises, one) }
 
   promises
 }
