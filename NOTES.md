@@ -12,3 +12,13 @@
 4. Withdrawing a consumer never adds an obligation.
 5. The obligations are enough, and no more than enough: a schema keeps them all exactly when it breaks nobody.
 6. A change that's listed as free breaks nobody.
+
+## Other rules
+- A schema is judged by itself, and not against an earlier one. A consumer that was already broken is reported again.
+- A fault is reported once, at the outermost position. A missing record isn't repeated for each field inside it.
+- All of a consumer's reads apply. If one tolerates absence or has a fallback and another doesn't, the stricter one decides. Reads that contradict each other are accepted, and show up as a conflict.
+- Reading inside one case implies a fallback for the others, unless the consumer also declares `:cases(names)` there.
+- An obligation inside a case stays even if another consumer rules that case out, or else it would appear when that consumer withdrew.
+- A consumer that breaks at a path gets no notice for the same path.
+- Names are compared byte for byte.
+- A report's text is sorted, so it doesn't depend on the order of the declarations.
