@@ -65,19 +65,23 @@ fn written_name(name: Str) -> Text {
 type Hop { step: Step, may_be_absent: Bool = false }
 
 fn parse_hops(written: Str) -> List<Hop> fails InvalidPath {
+  claim terminates
+
   if written == "." { return [] }
 
   var input = scan.new(written), hops = List<Hop>()
-  while hops.is_empty() or not input.is_at_end() {
+  loop {
     hops.push(parse_hop(edit input, hops.is_empty()) catch e {
       fail InvalidPath { written, offset: e.offset, expected: e.message }
     })
-  }
 
-  hops
+    if input.is_at_end() { return hops }
+  }
 }
 
 fn parse_hop(edit input: scan.Scanner, is_first: Bool) -> Hop fails scan.ParseError {
+  claim if succeeds { input.remaining() < (old input).remaining() }
+
   if input.eat("[]") { return Hop { step: :item } }
   if input.eat(":") { return Hop { step: :case(parse_name(edit input)) } }
   if not is_first and not input.eat(".") { fail input.error("a dot, a colon or []") }
@@ -88,6 +92,8 @@ fn parse_hop(edit input: scan.Scanner, is_first: Bool) -> Hop fails scan.ParseEr
 }
 
 fn parse_name(edit input: scan.Scanner) -> Text fails scan.ParseError {
+  claim if succeeds { input.remaining() < (old input).remaining() }
+
   start = input.offset()
   if not input.eat(`"`) {
     name = input.eat_while(bare_name)
