@@ -92,4 +92,4 @@ The rules are stated in laws/, in terms that src/meaning.stet defines. They star
 - Reading and printing paths, and turning a shape into a Schema.
 - That every reported break can really happen, that `impacts` names the right consumers, and that each of its harmless changes is in `free`. These are compared on random schemas with a model that makes records and tries to read them.
 - Which changes apply to a position, the reasons for a break, `owed_to`, `broken_consumers()`, the notices and all wording.
-- Size: test/large.stet runs 20,000 fields against 200,000 reads, in under two seconds and 300 MB.
+- Size: test/large.stet runs 20,000 fields against 200,000 reads, in under two seconds and 300 MB, and a record that is nested 500 deep. Depth has no set limit, but memory grows with its square.
