@@ -1,8 +1,8 @@
-import fieldneeds { Case, Change, Field, FieldPath, Registry, Schema, Shape, Step }
+import fieldneeds { Case, Change, FieldPath, Registry, Schema, Shape, Step }
 import random
 import ./model { Team, failures, registry_of }
 import ./orders { consumers, current }
-import ./worlds { random_shape, random_world }
+import ./worlds { positions, random_shape, random_world }
 
 test "the report lists all that's free to change" {
   expect consumers().check(current()).free.map((path, changes) => ("{path}", changes)) == [
@@ -28,36 +28,81 @@ test "each possible change names those that it would break" {
   ]
 }
 
-// Really makes a change, at the end of `steps`. A changed type becomes `replacement`.
-fn changed(shape: Shape, steps: [Step], change: Change, replacement: Shape) -> Shape {
+// Really makes a change, at the end of `steps`, or returns none if there's no such change to make.
+// A changed type becomes `replacement`.
+fn changed(shape: Shape, steps: [Step], change: Change, replacement: Shape) -> Shape? {
   [step, ..] = steps else return match (change, shape) {
     (:change_type, _) => replacement
     (:allow_fractions, :integer) => :number
     (:add_variant, :values(names)) => :values(names + ["new"])
     (:add_variant, :variant(cases)) =>
       :variant(cases + [Case { name: "new", payload: replacement }])
-    else => panic("this change can't be made here")
+    else => none
   }
 
   rest = steps[1..]
   match (step, shape) {
-    (:item, :list(inner)) => :list(changed(inner, rest, change, replacement))
-    (:entry, :map(inner)) => :map(changed(inner, rest, change, replacement))
-    (:case(name), :variant(cases)) => :variant(cases.map(one => {
-      if one.name != name { return one }
-      Case { name, payload: changed(one.payload, rest, change, replacement) }
-    }))
-    (:field(name), :record(fields)) => :record(fields.filter_map(field => {
-      if field.name != name { return some(field) }
-      if rest.is_empty() and change is :remove { return none }
-      if rest.is_empty() and change is :make_optional {
-        return some(Field { ..field, is_optional: true })
+    (:item, :list(inner)) => :list(try changed(inner, rest, change, replacement))
+    (:entry, :map(inner)) => :map(try changed(inner, rest, change, replacement))
+    (:case(name), :variant(before)) => {
+      var cases = copy before
+      at = try cases.find_where(one => one.name == name)
+      cases[at].payload = try changed(before[at].payload, rest, change, replacement)
+      :variant(cases)
+    }
+    (:field(name), :record(before)) => {
+      var fields = copy before
+      at = try fields.find_where(field => field.name == name)
+      if rest.is_empty() and change is :remove {
+        _ = fields.remove(at)
+      } else if rest.is_empty() and change is :make_optional and not fields[at].is_optional {
+        fields[at].is_optional = true
+      } else {
+        fields[at].shape = try changed(before[at].shape, rest, change, replacement)
       }
 
-      some(Field { ..field, shape: changed(field.shape, rest, change, replacement) })
-    }))
+      :record(fields)
+    }
     else => panic("the shape has no such position")
   }
+}
+
+// Tries each change at each position, and lists those that can be made.
+fn makeable_changes(shape: Shape) -> List<(FieldPath, Change)> {
+  positions(shape).flat_map(
+    steps => Change.all
+      .filter(change => changed(shape, steps, change, :anything) is not none)
+      .map(change => (FieldPath { steps }, change))
+  )
+}
+
+test "every change that can be made is considered once, and is free if nobody reads it" {
+  var rng = random.new(3)
+  for _ in 0..1000 {
+    world = random_world(edit rng)
+    schema = Schema(world.shape)
+    expected = makeable_changes(world.shape)
+    expect registry_of(world.teams).impacts(schema).map(impact => (impact.path, impact.change))
+      == expected
+
+    free = Registry().check(schema).free.entry_list()
+    expect free.flat_map(entry => entry.value.map(change => (entry.key, change))) == expected
+  }
+}
+
+test "an item, a map's value and a variant can be widened like a field" {
+  schema = Schema(:variant([
+    Case { name: "counts", payload: :list(:integer) },
+    Case { name: "totals", payload: :map(:integer) },
+  ]))
+
+  expect Registry().check(schema).free.map((path, changes) => ("{path}", changes)) == [
+    (".", [:change_type, :add_variant]),
+    (":counts", [:change_type]),
+    (":counts[]", [:change_type, :allow_fractions]),
+    (":totals", [:change_type]),
+    (":totals.*", [:change_type, :allow_fractions]),
+  ]
 }
 
 fn failing(teams: [Team], shape: Shape) -> Set<Text> {
@@ -77,9 +122,11 @@ test "making a change breaks just the consumers that were predicted" {
     for impact in registry.impacts(schema) {
       // No new type is worse than `anything`, so that one breaks everyone who can be broken.
       worst = changed(world.shape, impact.path.steps, impact.change, :anything)
+        else panic("this change can't be made here")
       expect failing(teams, worst) == Set.of(impact.breaks)
 
       other = changed(world.shape, impact.path.steps, impact.change, random_shape(edit rng, 2))
+        else panic("this change can't be made here")
       expect Set.of(impact.breaks).has_all(failing(teams, other))
 
       is_listed = free.get(impact.path) is some(changes) and changes.has(impact.change)

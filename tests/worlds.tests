@@ -75,6 +75,16 @@ pub fn parts(shape: Shape) -> List<(Step, Shape)> {
   }
 }
 
+// The steps to each position in a shape, in the order that they're written.
+pub fn positions(shape: Shape) -> List<List<Step>> {
+  var found: List<List<Step>> = [[]]
+  for (step, inner) in parts(shape) {
+    for rest in positions(inner) { found.push([step] + rest) }
+  }
+
+  found
+}
+
 fn random_understanding(edit rng: Rng, shape: Shape) -> Understands {
   names = alphabet.filter(_ => rng.below(5) > 0)
   choices: List<Understands> = match shape {
