@@ -1,5 +1,6 @@
-import fieldneeds { FieldPath, Report, Schema }
+import fieldneeds { FieldPath, Notice, Reason, Report, Schema }
 import random
+import ./findings { Findings, expected_breaks, expected_notices }
 import ./model { failures, registry_of }
 import ./worlds { random_world }
 
@@ -22,6 +23,38 @@ test "a consumer is reported just where it would fail to read some record" {
   }
 
   expect 500 < safe_count < 2500  // Both answers have to be common for this test to show much.
+}
+
+fn lists_in<T: Copy>(findings: Findings<T>) -> List<List<T>> {
+  findings.values().flat_map(by_team => by_team.values())
+}
+
+test "each break has the reasons that real records give" {
+  var rng = random.new(4), seen = List<List<Reason>>()
+  for _ in 0..3000 {
+    world = random_world(edit rng)
+    breaks = registry_of(world.teams).check(Schema(world.shape)).breaks
+    expect breaks == expected_breaks(world.teams, world.shape)
+    seen.append(lists_in(breaks))
+  }
+
+  // Each sort of answer has to come up for this test to show much.
+  expect seen.has([:missing]) and seen.has([:optional])
+  expect seen.any(reasons => reasons is [:optional, :wrong_kind(_, _)])
+  expect seen.any(reasons => reasons is [:unknown_names([_, _])])
+}
+
+test "each consumer has the notices that real records give" {
+  var rng = random.new(5), seen = List<List<Notice>>()
+  for _ in 0..3000 {
+    world = random_world(edit rng)
+    notices = registry_of(world.teams).check(Schema(world.shape)).notices
+    expect notices == expected_notices(world.teams, world.shape)
+    seen.append(lists_in(notices))
+  }
+
+  expect seen.has([:never_sent]) and seen.has([:open_text])
+  expect seen.any(notices => notices is [:falls_back(_), :falls_back(_)])
 }
 
 test "a schema keeps an obligation just when nobody fails there" (seed: u64) {

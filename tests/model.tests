@@ -4,7 +4,7 @@ import fieldneeds { Case, Field, FieldPath, Registry, Shape, Step, Understands, 
 import random
 
 // `blob` stands for a value of no known type.
-type Value =
+pub type Value =
   | blob
   | boolean
   | whole
@@ -19,7 +19,7 @@ pub data Access { steps: List<Step>, may_be_absent: List<Bool>, understands: Und
 pub data Team { name: Text, accesses: List<Access> }
 
 // A read follows one path, so it's enough to vary a record's fields one at a time.
-fn samples(shape: Shape) -> List<Value> {
+pub fn samples(shape: Shape) -> List<Value> {
   match shape {
     :anything => [:blob]
     :boolean => [:boolean]
@@ -47,7 +47,7 @@ fn samples(shape: Shape) -> List<Value> {
 }
 
 // How many steps along its path the read fails, if it does.
-fn failing_depth(access: Access, value: Value, depth: Int = 0) -> Int? {
+pub fn failing_depth(access: Access, value: Value, depth: Int = 0) -> Int? {
   step = access.steps.get(depth) else {
     return if is_understood(access.understands, value) { none } else { depth }
   }

@@ -44,3 +44,14 @@ test "several reads under one absent field make one notice" {
   registry.declare("gifts", [reads("gift?.from", :text), reads("gift?.message", :text)])
   expect notices(registry, current()) == [("gift", "gifts", [:never_sent])]
 }
+
+test "a consumer keeps each of its notices at one path" {
+  var registry = Registry()
+  registry.declare("mailer", [
+    reads("status", :values_or_other(["paid"])),
+    reads("status", :values_or_other(["placed"])),
+  ])
+
+  expect notices(registry, current())
+    == [("status", "mailer", [:falls_back(["placed"]), :falls_back(["paid"])])]
+}
