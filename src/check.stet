@@ -23,8 +23,21 @@ pub fn Report.is_safe(self) -> Bool { @breaks.is_empty() }
 
 // Each consumer that breaks anywhere, in order of name.
 pub fn Report.broken_consumers(self) -> List<Text> {
+  claim every consumer: Text {
+    result.has(consumer) == any _, consumers in @breaks { consumers.has(consumer) }
+  }
+
+  claim every at in 1..result.size { result[at - 1] < result[at] }
+
   var names = Set<Text>()
-  for _, consumers in @breaks { names.extend(consumers.keys()) }
+  for _, consumers in @breaks {
+    invariant every name: Text {
+      names.has(name) == any path, blamed in @breaks { not _rest.has(path) and blamed.has(name) }
+    }
+
+    names.extend(consumers.keys())
+  }
+
   names.into_list().sorted()
 }
 

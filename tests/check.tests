@@ -19,6 +19,15 @@ test "removing a field breaks each consumer that needs it" {
     == [("id", "billing", [:missing]), ("id", "mailer", [:missing])]
 }
 
+test "each broken consumer is listed once, in order of name" {
+  var registry = Registry()
+  registry.declare("stock", [reads("a", :text), reads("b", :text)])
+  registry.declare("idle", [])
+  registry.declare("audit", [reads("b", :text)])
+  registry.declare("mailer", [reads("a", :text)])
+  expect registry.check(Schema(:record([]))).broken_consumers() == ["audit", "mailer", "stock"]
+}
+
 test "removing a field that's unread, or whose absence is tolerated, breaks nobody" {
   expect consumers().check(without(each("legacy_code", "note"))).is_safe()
 }
