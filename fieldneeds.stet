@@ -3,6 +3,10 @@
 
 pub module
 
+// Schemas and reads come from other teams, so none of them may crash a caller or hang it.
+must only panic explicitly
+must terminate
+
 part src/paths
 part src/schemas
 part src/promises

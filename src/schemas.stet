@@ -61,31 +61,56 @@ InvalidSchema is Shown {
   }
 }
 
+// A position in a Shape, and what the producer wrote there.
+type Position { path: FieldPath, shape: read Shape, is_optional: Bool = false }
+
+// This keeps its own list of what's left to do, since a recursion could run out of stack.
 pub fn Schema.new(shape: Shape) -> Schema fails InvalidSchema {
+  claim never panics
+  claim terminates
+
   var slots = Map<FieldPath, Slot>()
-  add_slots(edit slots, FieldPath { steps: [] }, shape)
+  var pending: List<Position> = [Position { path: FieldPath { steps: [] }, shape }]
+  while pending.pop() is some(next) {
+    decreases pending.sum(position => position.shape.position_count())
+
+    slots[next.path] = Slot { kind: kind_of(next.shape, next.path), is_optional: next.is_optional }
+    pending.append(positions_inside(next.shape, next.path).reversed())
+  }
+
   Schema { slots }
 }
 
-fn add_slots(
-  edit slots: Map<FieldPath, Slot>,
-  path: FieldPath,
-  shape: Shape,
-  is_optional: Bool = false,
-) fails InvalidSchema {
-  slots[path] = Slot { kind: kind_of(shape, path), is_optional }
+spec fn Shape.position_count(self) -> Int {
+  claim result >= 1
+
+  1 + match self {
+    :record(fields) => fields.sum(field => field.shape.position_count())
+    :variant(cases) => cases.sum(each_case => each_case.payload.position_count())
+    :list(inner) | :map(inner) => inner.position_count()
+    :anything | :boolean | :integer | :number | :text | :values(_) => 0
+  }
+}
+
+// The positions that are one step inside a shape, which is at `path`.
+fn positions_inside(shape: Shape, path: FieldPath) -> List<Position> {
+  from shape
+
+  claim result.sum(position => position.shape.position_count()) < shape.position_count()
+
   match shape {
-    :record(fields) => for field in fields {
-      inner = path.then(:field(field.name))
-      if slots.has(inner) { fail :repeated_name(path, field.name) }
-      add_slots(edit slots, inner, field.shape, field.is_optional)
-    }
-    :variant(cases) => for each_case in cases {
-      add_slots(edit slots, path.then(:case(each_case.name)), each_case.payload)
-    }
-    :list(item) => add_slots(edit slots, path.then(:item), item)
-    :map(value) => add_slots(edit slots, path.then(:entry), value)
-    :anything | :boolean | :integer | :number | :text | :values(_) => {}
+    :record(fields) => fields.map(field => Position {
+      path: path.then(:field(field.name)),
+      shape: field.shape,
+      is_optional: field.is_optional,
+    })
+    :variant(cases) => cases.map(each_case => Position {
+      path: path.then(:case(each_case.name)),
+      shape: each_case.payload,
+    })
+    :list(item) => [Position { path: path.then(:item), shape: item }]
+    :map(value) => [Position { path: path.then(:entry), shape: value }]
+    :anything | :boolean | :integer | :number | :text | :values(_) => []
   }
 }
 
@@ -97,7 +122,10 @@ fn kind_of(shape: Shape, path: FieldPath) -> Kind fails InvalidSchema {
     :number => :number
     :text => :text
     :values(names) => :values(checked_names(names, path))
-    :record(_) => :record
+    :record(fields) => {
+      _ = distinct_names(fields.map(field => field.name), path)
+      :record
+    }
     :list(_) => :list
     :map(_) => :map
     :variant(cases) => :variant(checked_names(cases.map(each_case => each_case.name), path))
@@ -105,8 +133,12 @@ fn kind_of(shape: Shape, path: FieldPath) -> Kind fails InvalidSchema {
 }
 
 fn checked_names(names: [Text], path: FieldPath) -> Names fails InvalidSchema {
-  if names.is_empty() { fail :no_names(path) }
+  distinct = distinct_names(names, path)
+  if distinct.is_empty() { fail :no_names(path) }
+  distinct
+}
 
+fn distinct_names(names: [Text], path: FieldPath) -> Set<Text> fails InvalidSchema {
   var seen = Set<Text>()
   for name in names {
     if not seen.add(name) { fail :repeated_name(path, name) }

@@ -1,4 +1,6 @@
 import fieldneeds { FieldPath, Schema, Slot, case, optional, required }
+import random
+import ./worlds { positions, random_shape }
 
 test "a schema has a slot for each position, outer ones first" {
   schema = Schema(:record([
@@ -13,6 +15,12 @@ test "a schema has a slot for each position, outer ones first" {
   expect schema.slots[FieldPath("tags")] == Slot { kind: :list, is_optional: true }
   expect schema.slots[FieldPath("tags[]")] == Slot { kind: :text, is_optional: false }
   expect schema.slots[FieldPath("pay")].kind == :variant(Set.of(["card", "cash"]))
+}
+
+test "the slots are in the order that the producer wrote them" (seed: u64) {
+  var rng = random.new(seed)
+  shape = random_shape(edit rng, 4)
+  expect Schema(shape).slots.map((path, _) => path.steps) == positions(shape)
 }
 
 fn refusal(shape: fieldneeds.Shape) -> Text {
