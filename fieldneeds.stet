@@ -17,5 +17,6 @@ part src/changes
 part src/notices
 part src/wording
 part src/meaning
+part src/shape_meaning
 part laws/changes
 part laws/records

@@ -66,6 +66,8 @@ type Position { path: FieldPath, shape: read Shape, is_optional: Bool = false }
 
 // This keeps its own list of what's left to do, since a recursion could run out of stack.
 pub fn Schema.new(shape: Shape) -> Schema fails InvalidSchema {
+  claim succeeds == shape.is_sound()
+  claim if succeeds { result.describes(shape) }
   claim never panics
   claim terminates
 
@@ -73,12 +75,51 @@ pub fn Schema.new(shape: Shape) -> Schema fails InvalidSchema {
   var pending: List<Position> = [Position { path: FieldPath { steps: [] }, shape }]
   while pending.pop() is some(next) {
     decreases pending.sum(position => position.shape.position_count())
+    invariant every position in pending { position.matches(shape.at(position.path)) }
+    invariant every path, slot in slots {
+      slot.describes(shape, path)
+        and shape.at(path) is some(written)
+        and written.shape.has_sound_names()
+    }
+
+    // Nothing is forgotten: a position is done or pending once the one around it is done.
+    invariant every path: FieldPath {
+      if shape.at(path) is not none and (path.steps.is_empty() or slots.has(path.parent())) {
+        slots.has(path) or any position in pending { position.path == path }
+      }
+    }
 
     slots[next.path] = Slot { kind: kind_of(next.shape, next.path), is_optional: next.is_optional }
     pending.append(positions_inside(next.shape, next.path).reversed())
   }
 
+  prove every path: FieldPath {
+    if shape.at(path) is not none { slots.has(path) }
+  } by {
+    every_position_is_reached(shape, slots, path)
+  }
+
   Schema { slots }
+}
+
+spec fn Position.matches(self, found: Written?) -> Bool {
+  found is some(written)
+    and identical(written.shape, @shape)
+    and written.is_optional == @is_optional
+}
+
+proof fn every_position_is_reached(shape: Shape, slots: Map<FieldPath, Slot>, goal: FieldPath) {
+  require every path: FieldPath {
+    if shape.at(path) is not none and (path.steps.is_empty() or slots.has(path.parent())) {
+      slots.has(path)
+    }
+  }
+
+  decreases goal.steps.size
+
+  claim if shape.at(goal) is not none { slots.has(goal) }
+
+  if not goal.steps.is_empty() { every_position_is_reached(shape, slots, goal.parent()) }
 }
 
 spec fn Shape.position_count(self) -> Int {
@@ -95,6 +136,22 @@ spec fn Shape.position_count(self) -> Int {
 // The positions that are one step inside a shape, which is at `path`.
 fn positions_inside(shape: Shape, path: FieldPath) -> List<Position> {
   from shape
+
+  claim if shape.has_sound_names() {
+    every position in result {
+      position.path.steps.last() is some(step)
+        and position.path.parent() == path
+        and position.matches(shape.inside(step))
+    }
+  }
+
+  claim every inner: FieldPath {
+    if inner.steps.last() is some(step)
+        and inner.parent() == path
+        and shape.inside(step) is not none {
+      any position in result { position.path == inner }
+    }
+  }
 
   claim result.sum(position => position.shape.position_count()) < shape.position_count()
 
@@ -115,6 +172,9 @@ fn positions_inside(shape: Shape, path: FieldPath) -> List<Position> {
 }
 
 fn kind_of(shape: Shape, path: FieldPath) -> Kind fails InvalidSchema {
+  claim succeeds == shape.has_sound_names()
+  claim if succeeds { shape.has_kind(result) }
+
   match shape {
     :anything => :anything
     :boolean => :boolean
@@ -139,6 +199,11 @@ fn checked_names(names: [Text], path: FieldPath) -> Names fails InvalidSchema {
 }
 
 fn distinct_names(names: [Text], path: FieldPath) -> Set<Text> fails InvalidSchema {
+  claim succeeds == names.all_distinct(name => name)
+  claim if succeeds {
+    every name: Text { result.has(name) == names.has(name) }
+  }
+
   var seen = Set<Text>()
   for name in names {
     if not seen.add(name) { fail :repeated_name(path, name) }
