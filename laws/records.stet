@@ -17,20 +17,24 @@ data Member { name: Text, value: Value }
 
 pub proof fn an_unreported_consumer_can_read_every_record(
   registry: Registry,
-  schema: Schema,
+  shape: Shape,
   consumer: Text,
   one: Read,
   record: Value,
 ) {
   require registry.reads_of(consumer).has(one)
-  require schema.allows(FieldPath { steps: [] }, record)
+  require shape.allows(record)
 
-  claim if registry.check(schema) returns report {
-    if report.clears(consumer) { one.succeeds_on(record, 0) }
+  claim if Schema(shape) returns schema {
+    if registry.check(schema) returns report {
+      if report.clears(consumer) { one.succeeds_on(record, 0) }
+    }
   }
 
-  if registry.check(schema) returns report {
-    if report.clears(consumer) { reads_from_depth(one, schema, record, 0) }
+  if Schema(shape) returns schema {
+    if registry.check(schema) returns report {
+      if report.clears(consumer) { reads_from_depth(one, shape, schema, shape, record, 0) }
+    }
   }
 }
 
@@ -38,53 +42,29 @@ spec fn Report.clears(self, consumer: Text) -> Bool {
   every path: FieldPath { not @blames(path, consumer) }
 }
 
-// Whether the producer may send this value at this position.
-spec fn Schema.allows(self, path: FieldPath, value: Value) -> Bool {
-  slot = @slots.get(path) else return false
-  if slot.kind is :anything { return true }
-
-  match value {
-    :boolean => slot.kind is :boolean
-    :whole => slot.kind is :integer | :number
-    :fraction => slot.kind is :number
-    :text(sent) => slot.kind is :text or (slot.kind is :values(names) and names.has(sent))
-    :list(items) => slot.kind is :list and every item in items {
-      every inner: FieldPath {
-        if inner.follows(path, :item) { @allows(inner, item) }
-      }
-    }
-    :map(items) => slot.kind is :map and every item in items {
-      every inner: FieldPath {
-        if inner.follows(path, :entry) { @allows(inner, item) }
-      }
-    }
-    :case(name, payload) => slot.kind is :variant(names)
-      and names.has(name)
-      and every inner: FieldPath {
-        if inner.follows(path, :case(name)) { @allows(inner, payload) }
-      }
-    :record(members) => slot.kind is :record
-      and @has_required_fields(path, members)
+// Whether a producer that wrote this shape may send this value.
+spec fn Shape.allows(self, value: Value) -> Bool {
+  match self {
+    :anything => true
+    :boolean => value is :boolean
+    :integer => value is :whole
+    :number => value is :whole | :fraction
+    :text => value is :text(_)
+    :values(names) => value is :text(sent) and names.has(sent)
+    :list(inner) => value is :list(items) and every item in items { inner.allows(item) }
+    :map(inner) => value is :map(items) and every item in items { inner.allows(item) }
+    :variant(cases) => value is :case(name, payload)
+      and any each_case in cases { each_case.name == name and each_case.payload.allows(payload) }
+    :record(fields) => value is :record(members)
+      and (every field in fields {
+        field.is_optional or any member in members { member.name == field.name }
+      })
       and every member in members {
-        every inner: FieldPath {
-          if inner.follows(path, :field(member.name)) { @allows(inner, member.value) }
+        any field in fields {
+          field.name == member.name and field.shape.allows(member.value)
         }
       }
   }
-}
-
-spec fn Schema.has_required_fields(self, path: FieldPath, members: [Member]) -> Bool {
-  every inner, slot in @slots {
-    if inner.steps.last() is some(:field(name))
-        and inner.follows(path, :field(name))
-        and not slot.is_optional {
-      any member in members { member.name == name }
-    }
-  }
-}
-
-spec fn FieldPath.follows(self, outer: FieldPath, step: Step) -> Bool {
-  @steps == outer.steps + [step]
 }
 
 // Whether a consumer that has come `depth` steps along its path to this value can finish its read.
@@ -116,32 +96,66 @@ spec fn Understands.handles(self, value: Value) -> Bool {
   }
 }
 
-proof fn reads_from_depth(one: Read, schema: Schema, value: Value, depth: Size) {
+// `shape` is what `root` has at the position that's `depth` steps along the read's path.
+proof fn reads_from_depth(
+  one: Read,
+  root: Shape,
+  schema: Schema,
+  shape: Shape,
+  value: Value,
+  depth: Size,
+) {
   require depth <= one.path.steps.size
+  require root.is_sound(), schema.describes(root)
   require every path: FieldPath { not one.fails_at(schema, path) }
-  require schema.allows(one.path.first_steps(depth), value)
+  require root.at(one.path.first_steps(depth)) is some(written) and identical(written.shape, shape)
+  require shape.allows(value)
   decreases one.path.steps.size - depth
 
   claim one.succeeds_on(value, depth)
 
+  here = one.path.first_steps(depth)
+  prove not one.fails_at(schema, here)
+  prove schema.slots.get(here) is some(slot)
+    and shape.has_kind(slot.kind)
+    and one.accepts(here, slot.kind)
+  prove shape.has_sound_names()
+  if schema.slots.get(here) is some(slot) and depth == one.path.steps.size {
+    handles_what_it_covers(one.understands, shape, slot.kind, value)
+  }
+
   if one.path.steps.get(depth) is some(step) {
-    match (step, value) {
-      (:item, :list(items)) | (:entry, :map(items)) => prove every item in items {
-        one.succeeds_on(item, depth + 1)
-      } by {
-        reads_from_depth(one, schema, item, depth + 1)
-      }
-      (:case(wanted), :case(name, payload)) => if name == wanted {
-        reads_from_depth(one, schema, payload, depth + 1)
-      }
-      (:field(name), :record(members)) => {
-        prove every member in members {
-          if member.name == name { one.succeeds_on(member.value, depth + 1) }
+    next = one.path.first_steps(depth + 1)
+    prove next.parent() == here
+    prove identical(root.at(next), shape.inside(step))
+    prove not one.fails_at(schema, next)
+    if shape.inside(step) is some(inner) {
+      match (step, value) {
+        (:item, :list(items)) | (:entry, :map(items)) => prove every item in items {
+          one.succeeds_on(item, depth + 1)
         } by {
-          reads_from_depth(one, schema, member.value, depth + 1)
+          reads_from_depth(one, root, schema, inner.shape, item, depth + 1)
         }
+        (:case(wanted), :case(name, payload)) => if name == wanted {
+          reads_from_depth(one, root, schema, inner.shape, payload, depth + 1)
+        }
+        (:field(name), :record(members)) => {
+          prove every member in members {
+            if member.name == name { one.succeeds_on(member.value, depth + 1) }
+          } by {
+            reads_from_depth(one, root, schema, inner.shape, member.value, depth + 1)
+          }
+        }
+        else => {}
       }
-      else => {}
     }
   }
+}
+
+proof fn handles_what_it_covers(understands: Understands, shape: Shape, kind: Kind, value: Value) {
+  require shape.has_kind(kind), shape.allows(value), understands.covers(kind)
+
+  claim understands.handles(value)
+
+  if kind is :variant(names) and value is :case(name, _) { prove names.has(name) }
 }

@@ -76,11 +76,8 @@ pub fn Schema.new(shape: Shape) -> Schema fails InvalidSchema {
   while pending.pop() is some(next) {
     decreases pending.sum(position => position.shape.position_count())
     invariant every position in pending { position.matches(shape.at(position.path)) }
-    invariant every path, slot in slots {
-      slot.describes(shape, path)
-        and shape.at(path) is some(written)
-        and written.shape.has_sound_names()
-    }
+    invariant every path, slot in slots { slot.describes(shape, path) }
+    invariant shape.is_sound() == every position in pending { position.shape.is_sound() }
 
     // Nothing is forgotten: a position is done or pending once the one around it is done.
     invariant every path: FieldPath {
@@ -153,6 +150,8 @@ fn positions_inside(shape: Shape, path: FieldPath) -> List<Position> {
     }
   }
 
+  claim shape.is_sound()
+    == (shape.has_sound_names() and every position in result { position.shape.is_sound() })
   claim result.sum(position => position.shape.position_count()) < shape.position_count()
 
   match shape {

@@ -22,6 +22,8 @@ pub spec fn Shape.inside(self, step: Step) -> Written? {
 pub spec fn Shape.at(self, path: FieldPath) -> Written? {
   decreases path.steps.size
 
+  claim if @is_sound() and result is some(written) { written.shape.is_sound() }
+
   step = path.steps.last() else return Written { shape: self }
   (try @at(path.parent())).shape.inside(step)
 }
@@ -54,9 +56,13 @@ pub spec fn Shape.has_sound_names(self) -> Bool {
   }
 }
 
+// The same goes for every layer.
 pub spec fn Shape.is_sound(self) -> Bool {
-  every path: FieldPath {
-    if @at(path) is some(written) { written.shape.has_sound_names() }
+  @has_sound_names() and match self {
+    :record(fields) => every field in fields { field.shape.is_sound() }
+    :variant(cases) => every each_case in cases { each_case.payload.is_sound() }
+    :list(inner) | :map(inner) => inner.is_sound()
+    else => true
   }
 }
 
