@@ -20,3 +20,4 @@ part src/meaning
 part src/shape_meaning
 part laws/changes
 part laws/records
+part laws/lemmas

@@ -38,15 +38,50 @@ pub data Impact { path: FieldPath, change: Change, breaks: List<Text> }
 // Each change that could be made to a schema, in the schema's order, with those that it would
 // break.
 pub fn Registry.impacts(self, schema: Schema) -> List<Impact> {
-  needs = @needs()
-  var impacts = List<Impact>()
-  for path, slot in schema.slots {
-    for change in possible_changes(path, slot) {
-      impacts.push(Impact { path, change, breaks: broken_by(needs, path, change) })
+  claim every path: FieldPath, change: Change {
+    considers(result, path, change) == schema.offers(path, change)
+  }
+
+  claim every impact in result {
+    every consumer: Text {
+      impact.breaks.has(consumer)
+        == not all_withstand(@reads_of(consumer), impact.path, impact.change)
     }
   }
 
+  needs = @needs()
+  proof needs_decide_who_withstands(self, needs)
+  var impacts = List<Impact>()
+  for path, slot in schema.slots {
+    invariant every at: FieldPath, change: Change {
+      considers(impacts, at, change) == (not _rest.has(at) and schema.offers(at, change))
+    }
+
+    invariant every impact in impacts {
+      lists_broken(impact.breaks, needs, impact.path, impact.change)
+    }
+
+    impacts.append(impacts_at(needs, path, slot))
+  }
+
   impacts
+}
+
+fn impacts_at(
+  needs: Map<FieldPath, Map<Text, Promise>>,
+  path: FieldPath,
+  slot: Slot,
+) -> List<Impact> {
+  claim every at: FieldPath, change: Change {
+    considers(result, at, change) == (at == path and change.applies_to(path, slot))
+  }
+
+  claim every impact in result {
+    lists_broken(impact.breaks, needs, impact.path, impact.change)
+  }
+
+  possible_changes(path, slot)
+    .map(change => Impact { path, change, breaks: broken_by(needs, path, change) })
 }
 
 fn broken_by(
@@ -54,6 +89,7 @@ fn broken_by(
   path: FieldPath,
   change: Change,
 ) -> List<Text> {
+  claim lists_broken(result, needs, path, change)
   claim result.is_empty() == all_survive(needs, path, change)
 
   readers = needs.get(path) else return []
@@ -99,9 +135,7 @@ spec fn is_free(
   path: FieldPath,
   change: Change,
 ) -> Bool {
-  schema.slots.get(path) is some(slot)
-    and change.applies_to(path, slot)
-    and all_survive(needs, path, change)
+  schema.offers(path, change) and all_survive(needs, path, change)
 }
 
 spec fn all_survive(
@@ -109,7 +143,25 @@ spec fn all_survive(
   path: FieldPath,
   change: Change,
 ) -> Bool {
+  every consumer: Text { need_survives(needs, path, consumer, change) }
+}
+
+spec fn lists_broken(
+  broken: [Text],
+  needs: Map<FieldPath, Map<Text, Promise>>,
+  path: FieldPath,
+  change: Change,
+) -> Bool {
   every consumer: Text {
-    (entry_at(needs, path, consumer) else Promise {}).survives(change)
+    broken.has(consumer) == not need_survives(needs, path, consumer, change)
   }
+}
+
+spec fn need_survives(
+  needs: Map<FieldPath, Map<Text, Promise>>,
+  path: FieldPath,
+  consumer: Text,
+  change: Change,
+) -> Bool {
+  (entry_at(needs, path, consumer) else Promise {}).survives(change)
 }

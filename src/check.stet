@@ -49,21 +49,14 @@ pub fn Registry.check(self, proposed: Schema) -> Report {
   claim result.is_safe()
     == every path: FieldPath, consumer: Text { not result.blames(path, consumer) }
 
-  claim every path: FieldPath, change: Change, consumer: Text {
-    if is_listed(result.free, path, change) {
-      every one in @reads_of(consumer) { one.withstands(path, change) }
-    }
-  }
-
-  claim every path, slot in proposed.slots {
-    if @nobody_reads(path) {
-      every change: Change {
-        is_listed(result.free, path, change) == change.applies_to(path, slot)
-      }
-    }
+  claim every path: FieldPath, change: Change {
+    is_listed(result.free, path, change)
+      == (proposed.offers(path, change)
+        and every consumer: Text { all_withstand(@reads_of(consumer), path, change) })
   }
 
   needs = @needs()
+  proof needs_decide_who_withstands(self, needs)
   breaks = find_breaks(needs, proposed)
   notices = find_notices(@consumers, proposed, breaks)
   Report { breaks, notices, free: find_free(needs, proposed) }

@@ -93,6 +93,12 @@ pub spec fn Schema.sends_record_around(self, path: FieldPath) -> Bool {
   path.steps.size > 0 and @slots.get(path.parent()) is some(outer) and outer.kind is :record
 }
 
+// The position is the whole record, or the one around it has a kind that can hold it.
+pub spec fn has_place_in(slots: Map<FieldPath, Slot>, path: FieldPath) -> Bool {
+  step = path.steps.last() else return true
+  slots.get(path.parent()) is some(outer) and step.leads_into(outer.kind)
+}
+
 pub spec fn FieldPath.parent(self) -> FieldPath {
   FieldPath { steps: @steps[..max(@steps.size - 1, 0)] }
 }
@@ -116,6 +122,33 @@ pub spec fn Read.withstands(self, path: FieldPath, change: Change) -> Bool {
     :allow_fractions => @accepts(path, :number)
     :add_variant => @accepts(path, :text) or every names: Names { @accepts(path, :variant(names)) }
   }
+}
+
+// The same for all that a consumer reads. It can't have a fallback for both values and cases.
+pub spec fn all_withstand(declared: [Read], path: FieldPath, change: Change) -> Bool {
+  if change is not :add_variant {
+    return every one in declared { one.withstands(path, change) }
+  }
+
+  (every one in declared { one.accepts(path, :text) }) or every one in declared {
+    every names: Names { one.accepts(path, :variant(names)) }
+  }
+}
+
+// This change could be made at this position.
+pub spec fn Schema.offers(self, path: FieldPath, change: Change) -> Bool {
+  slot = @slots.get(path) else return false
+  match change {
+    :remove => @sends_record_around(path)
+    :make_optional => @sends_record_around(path) and not slot.is_optional
+    :change_type => true
+    :allow_fractions => slot.kind is :integer
+    :add_variant => slot.kind is :values(_) | :variant(_)
+  }
+}
+
+pub spec fn considers(impacts: [Impact], path: FieldPath, change: Change) -> Bool {
+  any impact in impacts { impact.path == path and impact.change == change }
 }
 
 pub spec fn is_listed(free: Map<FieldPath, List<Change>>, path: FieldPath, change: Change) -> Bool {

@@ -47,6 +47,7 @@ pub data Slot { kind: Kind, is_optional: Bool }
 
 // A Shape that has been checked, with a slot for each of its positions, outer ones first.
 pub type Schema { pub readonly slots: Map<FieldPath, Slot> }
+  claim every path, _ in @slots { has_place_in(@slots, path) }
 
 // With a repeated field, it's unclear which one is sent. With no names, nothing can be sent at all,
 // and every consumer would seem to be safe.
@@ -95,6 +96,8 @@ pub fn Schema.new(shape: Shape) -> Schema fails InvalidSchema {
   } by {
     every_position_is_reached(shape, slots, path)
   }
+
+  prove every path, _ in slots { has_place_in(slots, path) }
 
   Schema { slots }
 }

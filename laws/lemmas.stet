@@ -1,0 +1,70 @@
+// Facts that other proofs use. They add nothing to what the package promises.
+
+part of fieldneeds
+
+proof fn needs_decide_who_withstands(
+  registry: Registry,
+  needs: Map<FieldPath, Map<Text, Promise>>,
+) {
+  require every path: FieldPath, consumer: Text {
+    lists_need(needs, path, consumer, registry.reads_of(consumer))
+  }
+
+  claim every path: FieldPath, consumer: Text, change: Change {
+    need_survives(needs, path, consumer, change)
+      == all_withstand(registry.reads_of(consumer), path, change)
+  } by {
+    a_promise_survives_as_its_reads_do(
+      entry_at(needs, path, consumer) else Promise {},
+      registry.reads_of(consumer),
+      path,
+      change,
+    )
+  }
+}
+
+proof fn a_promise_survives_as_its_reads_do(
+  promise: Promise,
+  declared: [Read],
+  path: FieldPath,
+  change: Change,
+) {
+  require promise.sums_up(declared, path)
+
+  claim promise.survives(change) == all_withstand(declared, path, change)
+
+  prove (promise.allowed is :anything) == promise.allowed.admits(:anything)
+  prove (promise.allowed is :anything | :number) == promise.allowed.admits(:number)
+  prove (promise.allowed is :anything | :text) == promise.allowed.admits(:text)
+
+  known = if promise.allowed is :cases(names) { names.keys() } else { [] }
+  prove (promise.allowed is :anything | :variant)
+    == promise.allowed.admits(:variant(only_name(unlisted(known))))
+}
+
+// The prover knows that this returns, and doesn't know that of `Set.of`.
+fn only_name(name: Str) -> Names {
+  var names = Set<Text>()
+  names.add(name)
+  names
+}
+
+// However many names are listed, there's another.
+spec fn unlisted(names: [Text]) -> Text {
+  claim not names.has(result)
+
+  numbers = range_list(0, names.size + 1)
+  prove any n in numbers { not names.has("{n}") } by {
+    if every n in numbers { names.has("{n}") } {
+      prove every a in numbers {
+        every b in numbers { a == b or "{a}" != "{b}" }
+      } by {
+        distinct_ints_print_differently(a, b)
+      }
+
+      pigeonhole(numbers, n => "{n}", names)
+    }
+  }
+
+  "{numbers.first_where(n => not names.has("{n}")) else 0}"
+}
