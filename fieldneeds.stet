@@ -19,5 +19,6 @@ part src/wording
 part src/meaning
 part src/shape_meaning
 part laws/changes
+part laws/impacts
 part laws/records
 part laws/lemmas
