@@ -21,4 +21,5 @@ part src/shape_meaning
 part laws/changes
 part laws/impacts
 part laws/records
+part laws/false_alarms
 part laws/lemmas
