@@ -68,3 +68,39 @@ spec fn unlisted(names: [Text]) -> Text {
 
   "{numbers.first_where(n => not names.has("{n}")) else 0}"
 }
+
+// Each position around a slot has a slot too, whose kind can hold the next.
+proof fn the_way_to_a_slot_is_open(schema: Schema, path: FieldPath) {
+  decreases path.steps.size
+
+  claim if schema.slots.has(path) {
+    every outer: FieldPath {
+      if path.is_within(outer) {
+        schema.slots.get(outer) is some(slot)
+          and (path == outer or path.steps[outer.steps.size].leads_into(slot.kind))
+      }
+    }
+  }
+
+  if path.steps.size > 0 { the_way_to_a_slot_is_open(schema, path.parent()) }
+}
+
+// A read gets all the way to where it loses something.
+proof fn a_loss_is_reached(one: Read, schema: Schema, loss: Loss, path: FieldPath, depth: Size) {
+  require one.suffers(loss, schema, path), depth <= one.path.steps.size
+
+  claim one.visits(path)
+  claim if depth == path.steps.size { path == one.path.first_steps(depth) }
+  claim if depth < path.steps.size {
+    schema.slots.get(one.path.first_steps(depth)) is some(slot)
+      and one.path.steps[depth].leads_into(slot.kind)
+  }
+
+  prove one.visits(path)
+
+  if depth < path.steps.size {
+    the_way_to_a_slot_is_open(schema, path)
+    the_way_to_a_slot_is_open(schema, path.parent())
+    prove path.parent().is_within(one.path.first_steps(depth))
+  }
+}

@@ -55,6 +55,12 @@ pub fn Registry.check(self, proposed: Schema) -> Report {
         and every consumer: Text { all_withstand(@reads_of(consumer), path, change) })
   }
 
+  claim every path: FieldPath, consumer: Text, loss: Loss {
+    is_noted(result.notices, path, consumer, loss)
+      == (not result.blames(path, consumer)
+        and any one in @reads_of(consumer) { one.suffers(loss, proposed, path) })
+  }
+
   needs = @needs()
   proof needs_decide_who_withstands(self, needs)
   breaks = find_breaks(needs, proposed)

@@ -154,3 +154,42 @@ pub spec fn considers(impacts: [Impact], path: FieldPath, change: Change) -> Boo
 pub spec fn is_listed(free: Map<FieldPath, List<Change>>, path: FieldPath, change: Change) -> Bool {
   free.get(path) is some(changes) and changes.has(change)
 }
+
+// What a consumer can lose without breaking: a field or a case, one name, or text that it doesn't
+// know.
+pub spec type Loss = whole_position | name(Text) | unknown_text
+
+pub spec fn Read.suffers(self, loss: Loss, schema: Schema, path: FieldPath) -> Bool {
+  opaque
+
+  slot = schema.slots.get(path)
+    else return loss is :whole_position
+      and @visits(path)
+      and path.steps.size > 0
+      and has_place_in(schema.slots, path)
+
+  @path == path and match (loss, @understands, slot.kind) {
+    (:unknown_text, :values_or_other(_), :text) => true
+    (:name(name), :values_or_other(known), :values(sent))
+      | (:name(name), :cases_or_other(known), :variant(sent)) =>
+        sent.has(name) and not known.has(name)
+    else => false
+  }
+}
+
+pub spec fn Notice.tells_of(self, loss: Loss) -> Bool {
+  match self {
+    :never_sent => loss is :whole_position
+    :falls_back(names) => loss is :name(name) and names.has(name)
+    :open_text => loss is :unknown_text
+  }
+}
+
+pub spec fn is_noted(
+  notices: Map<FieldPath, Map<Text, List<Notice>>>,
+  path: FieldPath,
+  consumer: Text,
+  loss: Loss,
+) -> Bool {
+  entry_at(notices, path, consumer) is some(found) and any notice in found { notice.tells_of(loss) }
+}

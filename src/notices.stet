@@ -15,25 +15,91 @@ fn find_notices(
   schema: Schema,
   breaks: Map<FieldPath, Map<Text, List<Reason>>>,
 ) -> Map<FieldPath, Map<Text, List<Notice>>> {
+  claim every path: FieldPath, consumer: Text, loss: Loss {
+    is_noted(result, path, consumer, loss)
+      == (entry_at(breaks, path, consumer) is none
+        and any one in (consumers.get(consumer) else []) { one.suffers(loss, schema, path) })
+  }
+
   var notices = Map<FieldPath, Map<Text, List<Notice>>>()
   for consumer, declared in consumers {
-    for one in declared {
+    invariant every path: FieldPath, name: Text, loss: Loss {
+      is_noted(notices, path, name, loss)
+        == (not _rest.has(name)
+          and entry_at(breaks, path, name) is none
+          and any one in (consumers.get(name) else []) { one.suffers(loss, schema, path) })
+    }
+
+    spec before = notices
+    for at, one in declared {
+      invariant every path: FieldPath, name: Text, loss: Loss {
+        is_noted(notices, path, name, loss)
+          == (is_noted(before, path, name, loss)
+            or (name == consumer
+              and entry_at(breaks, path, name) is none
+              and any done in declared[..at] { done.suffers(loss, schema, path) }))
+      }
+
       (path, notice) = one.notice(schema) else continue
       if breaks.get(path) is some(broken) and broken.has(consumer) { continue }
-      _ = notices.get_or_insert(path, Map()).get_or_insert(consumer, []).push_unique(notice)
+      add_notice(edit notices, path, consumer, notice)
     }
   }
 
   notices
 }
 
+fn add_notice(
+  edit notices: Map<FieldPath, Map<Text, List<Notice>>>,
+  path: FieldPath,
+  consumer: Text,
+  notice: Notice,
+) {
+  claim every at: FieldPath, name: Text, loss: Loss {
+    is_noted(notices, at, name, loss)
+      == (is_noted(old notices, at, name, loss)
+        or (at == path and name == consumer and notice.tells_of(loss)))
+  }
+
+  _ = notices.get_or_insert(path, Map()).get_or_insert(consumer, []).push_unique(notice)
+}
+
 // Follows this read as far as the schema lets it go.
 fn Read.notice(self, schema: Schema) -> (FieldPath, Notice)? {
+  claim every path: FieldPath, loss: Loss {
+    @suffers(loss, schema, path)
+      == (result is some((at, notice)) and at == path and notice.tells_of(loss))
+  }
+
   for depth, step in @path.steps {
+    invariant depth == 0 or schema.slots.has(@path.first_steps(depth))
+    invariant every path: FieldPath, loss: Loss {
+      if @suffers(loss, schema, path) { path.steps.size > depth or path == @path }
+    }
+
+    prove every path: FieldPath, loss: Loss {
+      if @suffers(loss, schema, path) {
+        schema.slots.get(@path.first_steps(depth)) is some(slot)
+          and step.leads_into(slot.kind)
+          and (if path.steps.size == depth + 1 {
+            path == @path.first_steps(depth + 1)
+          } else {
+            schema.slots.has(@path.first_steps(depth + 1))
+          })
+      }
+    } by {
+      if @suffers(loss, schema, path) {
+        a_loss_is_reached(self, schema, loss, path, depth)
+        a_loss_is_reached(self, schema, loss, path, depth + 1)
+      }
+    }
+
     outer = try schema.slots.get(@path.first_steps(depth))
     if not step.container().admits(outer.kind) { return none }
 
     inner = @path.first_steps(depth + 1)
+    prove inner.parent() == @path.first_steps(depth)
+    prove schema.slots.has(inner) or @suffers(:whole_position, schema, inner)
     if not schema.slots.has(inner) { return (inner, :never_sent) }
   }
 
