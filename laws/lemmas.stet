@@ -2,6 +2,35 @@
 
 part of fieldneeds
 
+proof fn combined_needs_serve_the_reads(
+  registry: Registry,
+  needs: Map<FieldPath, Map<Text, Promise>>,
+  obligations: Map<FieldPath, Obligation>,
+  path: FieldPath,
+) {
+  require every consumer: Text {
+    lists_need(needs, path, consumer, registry.reads_of(consumer))
+  }
+
+  require combines(obligations, needs, path)
+
+  claim owed_at(obligations, path).serves(registry, path)
+  claim is_owed_to_its_readers(obligations, registry, path)
+
+  prove every consumer, declared in registry.consumers {
+    lists_need(needs, path, consumer, declared)
+  }
+
+  if needs.get(path) is some(readers) {
+    prove every consumer, needed in readers { needed.sums_up(registry.reads_of(consumer), path) }
+  }
+
+  prove every consumer: Text {
+    need = entry_at(needs, path, consumer) else Promise {}
+    need.is_empty() == (not need.is_required and need.allowed.admits(:anything))
+  }
+}
+
 proof fn needs_decide_who_withstands(
   registry: Registry,
   needs: Map<FieldPath, Map<Text, Promise>>,

@@ -72,6 +72,27 @@ pub spec fn owed_at(obligations: Map<FieldPath, Obligation>, path: FieldPath) ->
   obligations.get(path)?.promise else Promise {}
 }
 
+pub spec fn is_owed(
+  obligations: Map<FieldPath, Obligation>,
+  path: FieldPath,
+  consumer: Text,
+) -> Bool {
+  obligations.get(path) is some(obligation) and obligation.owed_to.has(consumer)
+}
+
+// It's owed to just those that need the field to be there, or need a particular type.
+pub spec fn is_owed_to_its_readers(
+  obligations: Map<FieldPath, Obligation>,
+  registry: Registry,
+  path: FieldPath,
+) -> Bool {
+  every consumer: Text {
+    is_owed(obligations, path, consumer) == any one in registry.reads_of(consumer) {
+      one.demands(path) or not one.accepts(path, :anything)
+    }
+  }
+}
+
 // Looks up one consumer at one position.
 pub spec fn entry_at<T: Copy>(
   by_field: Map<FieldPath, Map<Text, T>>,

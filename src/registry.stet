@@ -102,14 +102,46 @@ pub data Obligation { promise: Promise, owed_to: List<Text> }
 pub fn Registry.obligations(self) -> Map<FieldPath, Obligation> {
   claim every path: FieldPath { owed_at(result, path).serves(self, path) }
   claim every _, obligation in result { not obligation.promise.is_empty() }
+  claim every path: FieldPath { is_owed_to_its_readers(result, self, path) }
 
+  needs = @needs()
   var obligations = Map<FieldPath, Obligation>()
-  for path, readers in @needs() {
+  for path, readers in needs {
+    invariant every at: FieldPath {
+      if _rest.has(at) { not obligations.has(at) } else { combines(obligations, needs, at) }
+    }
+
     obligation = combined(readers)
     if not obligation.owed_to.is_empty() { obligations[path] = obligation }
   }
 
+  prove every path: FieldPath {
+    owed_at(obligations, path).serves(self, path)
+      and is_owed_to_its_readers(obligations, self, path)
+  } by {
+    combined_needs_serve_the_reads(self, needs, obligations, path)
+  }
+
   obligations
+}
+
+// What's listed at this position is just what its readers need, and is owed to those that need
+// something.
+spec fn combines(
+  obligations: Map<FieldPath, Obligation>,
+  needs: Map<FieldPath, Map<Text, Promise>>,
+  path: FieldPath,
+) -> Bool {
+  readers = needs.get(path) else return not obligations.has(path)
+  promise = owed_at(obligations, path)
+  promise.is_required == (any _, needed in readers { needed.is_required })
+    and (every kind: Kind {
+      promise.allowed.admits(kind) == every _, needed in readers { needed.allowed.admits(kind) }
+    })
+    and every consumer: Text {
+      is_owed(obligations, path, consumer)
+        == (readers.get(consumer) is some(needed) and not needed.is_empty())
+    }
 }
 
 fn combined(readers: Map<Text, Promise>) -> Obligation {
@@ -120,6 +152,10 @@ fn combined(readers: Map<Text, Promise>) -> Obligation {
   }
 
   claim result.owed_to.is_empty() == result.promise.is_empty()
+  claim every consumer: Text {
+    result.owed_to.has(consumer)
+      == (readers.get(consumer) is some(needed) and not needed.is_empty())
+  }
 
   var promise = Promise {}, owed_to = List<Text>()
   for consumer, needed in readers {
