@@ -2,7 +2,7 @@ import fieldneeds { FieldPath, Notice, Reason, Report, Schema }
 import random
 import ./findings { Findings, expected_breaks, expected_notices }
 import ./model { failures, registry_of }
-import ./worlds { random_world }
+import ./worlds { narrowed, random_world }
 
 fn reported(report: Report) -> Set<(FieldPath, Text)> {
   var found = Set<(FieldPath, Text)>()
@@ -78,4 +78,12 @@ test "what's owed after a withdrawal was owed before it" (seed: u64) {
     expect before[path].promise.joined_with(after.promise) == before[path].promise
     expect after.owed_to == before[path].owed_to.filter(consumer => consumer != "y")
   }
+}
+
+test "narrowing a schema, or adding a field that nobody reads, adds no break" (seed: u64) {
+  var rng = random.new(seed)
+  world = random_world(edit rng)
+  registry = registry_of(world.teams)
+  before = reported(registry.check(Schema(world.shape)))
+  expect before.has_all(reported(registry.check(Schema(narrowed(edit rng, world.shape)))))
 }

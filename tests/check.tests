@@ -82,3 +82,12 @@ test "a fallback in one read doesn't cover another read of the same position" {
   ])
   expect breaks(registry, current()) == [("status", "mixed", [:unknown_names(["placed"])])]
 }
+
+test "names are compared byte for byte" {
+  near_miss: Text = each("Café", "café ", "cafe\u{301}")
+  var registry = Registry()
+  registry.declare("menu", [reads(`"café"`, :text), reads("kind", :values(["café"]))])
+  proposed = Schema(:record([required(near_miss, :text), required("kind", :values([near_miss]))]))
+  expect breaks(registry, proposed)
+    == [(`"café"`, "menu", [:missing]), ("kind", "menu", [:unknown_names([near_miss])])]
+}

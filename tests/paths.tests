@@ -1,4 +1,5 @@
-import fieldneeds { FieldPath, InvalidPath, Step }
+import fieldneeds { FieldPath, InvalidPath, Step, reads }
+import json
 
 test "each kind of step is read" {
   expect FieldPath(".").steps == []
@@ -40,4 +41,28 @@ test "a refusal says where the path went wrong" {
 test "a path reads back as it was printed" (steps: List<Step>) {
   path = FieldPath { steps }
   expect FieldPath("{path}") == path
+}
+
+test "a read has the steps and the question marks that were written, whatever its names" (
+  hops: List<(Step, Bool)>,
+) {
+  var written = ""
+  for (step, is_marked) in hops {
+    dot = if written.is_empty() { "" } else { "." }
+    written.add(match step {
+      :field(name) => "{dot}{json.quote(name)}{if is_marked { "?" } else { "" }}"
+      :item => "[]"
+      :entry => "{dot}*"
+      :case(name) => ":{json.quote(name)}"
+    })
+  }
+
+  one = reads(if written.is_empty() { "." } else { written }, :text)
+  expect one.path.steps == hops.map(hop => hop.0)
+  expect one.may_be_absent == hops.map(hop => hop.0 is :field(_) and hop.1)
+}
+
+test "a name needs no quotes if it has only ASCII letters, digits and _-$@" {
+  expect FieldPath("aZ09_-$@").steps == [:field("aZ09_-$@")]
+  expect "{FieldPath(`"aZ09_-$@"."é".""`)}" == `aZ09_-$@."é".""`
 }

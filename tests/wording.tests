@@ -1,4 +1,7 @@
-import fieldneeds { FieldPath, Registry, Schema, optional, reads, required }
+import fieldneeds { Allowed, FieldPath, Kind, Registry, Schema, optional, reads, required }
+import random
+import ./model { registry_of }
+import ./worlds { random_world }
 
 test "an empty report says so" {
   var registry = Registry()
@@ -29,4 +32,34 @@ test "a conflict is spelled out" {
   registry.declare("new", [reads("id?", :text)])
   expect "{registry.obligations()[FieldPath("id")]}"
     == "if sent, something impossible (the expectations conflict), for new, old"
+}
+
+test "a report's text doesn't depend on the order of the consumers, or of their reads" (seed: u64) {
+  var rng = random.new(seed)
+  world = random_world(edit rng)
+  var shuffled = copy world.teams
+  rng.shuffle(edit shuffled)
+  for edit team in shuffled { rng.shuffle(edit team.accesses) }
+
+  schema = Schema(world.shape)
+  expect "{registry_of(shuffled).check(schema)}" == "{registry_of(world.teams).check(schema)}"
+}
+
+test "each type is called by its own name" {
+  names = Set<Text>.of(["b", "a"])
+  rows: List<(Kind, Allowed, Text)> = [
+    (:anything, :anything, "anything"),
+    (:boolean, :boolean, "a boolean"),
+    (:integer, :integer, "an integer"),
+    (:number, :number, "a number"),
+    (:text, :text, "text"),
+    (:record, :record, "a record"),
+    (:list, :list, "a list"),
+    (:map, :map, "a map"),
+    (:variant(names), :variant, "a variant"),
+  ]
+
+  for (kind, allowed, words) in rows { expect "{kind}" == words and "{allowed}" == words }
+  expect "{Kind.values(names)}" == "an enumeration"
+  expect "{Allowed.values(names)}" == "a value among (a, b)"
 }

@@ -49,6 +49,31 @@ pub fn random_shape(edit rng: Rng, depth: Int) -> Shape {
   }
 }
 
+// Requires some fields, drops some values, cases and fractions, and adds fields that nobody reads.
+pub fn narrowed(edit rng: Rng, shape: Shape) -> Shape {
+  match shape {
+    :number => if rng.below(2) == 0 { :integer } else { :number }
+    :values(names) => :values(all_but_some(edit rng, names))
+    :list(item) => :list(narrowed(edit rng, item))
+    :map(item) => :map(narrowed(edit rng, item))
+    :variant(cases) => :variant(all_but_some(edit rng, cases)
+      .map(one => Case { name: one.name, payload: narrowed(edit rng, one.payload) }))
+    :record(fields) => :record(
+      fields.map(field => Field {
+        name: field.name,
+        shape: narrowed(edit rng, field.shape),
+        is_optional: field.is_optional and rng.below(2) == 0,
+      }) + [Field { name: "new", shape: random_shape(edit rng, 1), is_optional: rng.below(2) == 0 }]
+    )
+    else => shape
+  }
+}
+
+fn all_but_some<T: Copy>(edit rng: Rng, items: [T]) -> List<T> {
+  kept = items.filter(_ => rng.below(3) > 0)
+  if kept.is_empty() { items } else { kept }
+}
+
 fn random_access(edit rng: Rng, root: Shape) -> Access {
   var steps = List<Step>(), may_be_absent = List<Bool>(), shape = root
   loop {
