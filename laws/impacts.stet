@@ -60,8 +60,12 @@ pub proof fn an_impact_breaks_everyone_that_it_names(
       or not one.understands.only_names().has(name)
   }
 
-  claim if registry.impacts(before).has(impact) and impact.breaks.has(consumer) {
-    registry.check(after).blames(impact.path, consumer)
+  claim if registry.impacts(before) returns impacts {
+    if registry.check(after) returns report {
+      if impacts.has(impact) and impact.breaks.has(consumer) {
+        report.blames(impact.path, consumer)
+      }
+    }
   }
 
   if before.offers(impact.path, impact.change) {
