@@ -28,6 +28,8 @@ spec fn Read.can_fail_on(self, shape: Shape) -> Bool {
   any record: Value { shape.allows(record) and not @succeeds_on(record, 0) }
 }
 
+// Either the position can hold a value that the read refuses, or a field that it needs can be
+// absent.
 proof fn a_fault_can_be_sent(one: Read, root: Shape, schema: Schema, path: FieldPath) {
   require root.is_sound(), schema.describes(root), one.fails_at(schema, path)
 
@@ -35,34 +37,17 @@ proof fn a_fault_can_be_sent(one: Read, root: Shape, schema: Schema, path: Field
 
   depth = path.steps.size
   prove one.visits(path)
-  prove path == one.path.first_steps(depth)
   if schema.slots.get(path) is some(slot) and not one.accepts(path, slot.kind) {
     if root.at(path) is some(written) {
       bad = written.shape.worst_for(one.understands)
-      if depth == one.path.steps.size {
-        the_worst_is_not_handled(written.shape, slot.kind, one.understands)
-      }
-
-      prove not one.succeeds_on(bad, depth)
       a_bad_part_spoils_the_record(one, root, depth, bad)
     }
   } else if path.steps.last() is some(:field(name)) and root.at(path.parent()) is some(outer) {
-    prove path.parent() == one.path.first_steps(depth - 1)
-    prove outer.shape is :record(_)
-    prove identical(root.at(path), outer.shape.inside(:field(name)))
     if outer.shape is :record(fields) {
       lacking = record_without(fields, name)
-      prove outer.shape.allows(lacking)
-      prove not one.succeeds_on(lacking, depth - 1)
       a_bad_part_spoils_the_record(one, root, depth - 1, lacking)
     }
   }
-}
-
-proof fn the_worst_is_not_handled(shape: Shape, kind: Kind, understands: Understands) {
-  require shape.is_sound(), shape.has_kind(kind), not understands.covers(kind)
-
-  claim not understands.handles(shape.worst_for(understands))
 }
 
 proof fn a_bad_part_spoils_the_record(one: Read, root: Shape, depth: Size, bad: Value) {
@@ -75,11 +60,8 @@ proof fn a_bad_part_spoils_the_record(one: Read, root: Shape, depth: Size, bad: 
 
   if depth > 0 {
     step = one.path.steps[depth - 1]
-    prove one.path.first_steps(depth).parent() == one.path.first_steps(depth - 1)
     if root.at(one.path.first_steps(depth - 1)) is some(outer) {
-      prove identical(root.at(one.path.first_steps(depth)), outer.shape.inside(step))
       around = outer.shape.example_with(step, bad)
-      prove not one.succeeds_on(around, depth - 1)
       a_bad_part_spoils_the_record(one, root, depth - 1, around)
     }
   }

@@ -99,11 +99,8 @@ proof fn worst_change_for_one_consumer(
 
   if every one in declared { not one.fails_at(after, position) } {
     match change {
-      :remove => {
-        prove not position.parent().is_within(position)
-        prove after.sends_record_around(position)
-        prove every one in declared { one.withstands(position, change) }
-      }
+      // The record around the field is still sent, so a read that needs the field would fail.
+      :remove => prove after.sends_record_around(position)
       :add_variant => if after.slots.get(position) is some(slot) {
         prove every one in declared { one.accepts(position, slot.kind) }
         if slot.kind is :values(names) {

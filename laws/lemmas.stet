@@ -63,8 +63,6 @@ proof fn a_promise_survives_as_its_reads_do(
   claim promise.survives(change) == all_withstand(declared, path, change)
 
   prove (promise.allowed is :anything) == promise.allowed.admits(:anything)
-  prove (promise.allowed is :anything | :number) == promise.allowed.admits(:number)
-  prove (promise.allowed is :anything | :text) == promise.allowed.admits(:text)
 
   known = if promise.allowed is :cases(names) { names.keys() } else { [] }
   prove (promise.allowed is :anything | :variant)
@@ -125,11 +123,5 @@ proof fn a_loss_is_reached(one: Read, schema: Schema, loss: Loss, path: FieldPat
       and one.path.steps[depth].leads_into(slot.kind)
   }
 
-  prove one.visits(path)
-
-  if depth < path.steps.size {
-    the_way_to_a_slot_is_open(schema, path)
-    the_way_to_a_slot_is_open(schema, path.parent())
-    prove path.parent().is_within(one.path.first_steps(depth))
-  }
+  if depth < path.steps.size { the_way_to_a_slot_is_open(schema, path.parent()) }
 }

@@ -115,7 +115,6 @@ proof fn reads_from_depth(
   claim one.succeeds_on(value, depth)
 
   here = one.path.first_steps(depth)
-  prove not one.fails_at(schema, here)
   prove schema.slots.get(here) is some(slot)
     and shape.has_kind(slot.kind)
     and one.accepts(here, slot.kind)
@@ -126,9 +125,7 @@ proof fn reads_from_depth(
 
   if one.path.steps.get(depth) is some(step) {
     next = one.path.first_steps(depth + 1)
-    prove next.parent() == here
     prove identical(root.at(next), shape.inside(step))
-    prove not one.fails_at(schema, next)
     if shape.inside(step) is some(inner) {
       match (step, value) {
         (:item, :list(items)) | (:entry, :map(items)) => prove every item in items {

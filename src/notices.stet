@@ -98,7 +98,6 @@ fn Read.notice(self, schema: Schema) -> (FieldPath, Notice)? {
     if not step.container().admits(outer.kind) { return none }
 
     inner = @path.first_steps(depth + 1)
-    prove inner.parent() == @path.first_steps(depth)
     prove schema.slots.has(inner) or @suffers(:whole_position, schema, inner)
     if not schema.slots.has(inner) { return (inner, :never_sent) }
   }
