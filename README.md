@@ -77,19 +77,42 @@ A Report prints as above, and has `is_safe()`, `broken_consumers()` and three ma
 - `notices` has those that cope, but never get something that they read, or would use their fallback. Look here for a rename that would silently lose data.
 - `free` has the changes that break nobody, out of `remove`, `make_optional`, `change_type`, `allow_fractions` and `add_variant`.
 
-Narrowing never breaks anyone, so it isn't listed: requiring a field, or dropping a value or a case. A new field or case is safe under any name that nobody reads yet. If someone already reads that name, `check` the schema that has it.
+Narrowing never breaks anyone, so it isn't listed: requiring a field, or dropping a value or a case. A new field is safe under any name that nobody reads yet, and so is a new case where `add_variant` is free. If someone already reads that name, `check` the schema that has it.
 
 ## What's proved
-The rules are stated in laws/, in terms that src/meaning.stet defines. They start from a Read and a Schema that have already been built.
-- A consumer that isn't in `breaks` can read every record that the schema allows. One is there only if a read of its own conflicts with the schema at that path.
+The rules are stated in laws/ and on the public functions, in terms that src/meaning.stet and src/shape_meaning.stet define.
+
+About the shape that the producer wrote, and the records that it allows:
+- `Schema(shape)` fails just when a name is repeated, or an enumeration or a variant is empty. Otherwise it has each of the shape's positions and no others, with the type, the names and the optionality that were written there. It can't panic, however deep the shape is.
+- A consumer that isn't in `breaks` can read every record that the shape allows. For one that is, the shape allows a record that it can't read.
+
+About a report:
+- A consumer is in `breaks` at a path just when a read of its own conflicts with the schema there. `broken_consumers()` has each of them once, in order of name.
+- Where a consumer doesn't break, its notices tell of just what it would lose: a field or a case that's never sent, and each name, or open text, that goes to the fallback of an `_or_other` read.
 - Removing a field that nobody reads doesn't change who breaks, or where.
 - A new value or case breaks only consumers that read that position with no fallback, or that already read inside the new case.
+
+About the five kinds of change:
+- `impacts` lists each one that can be made, at each position, and no others.
+- If making one adds a break for a consumer, `impacts` names that consumer. For `add_variant`, that's a case that the consumer doesn't read into yet.
+- Each consumer that it names is broken once the change is made. For `change_type` that's a change to `:anything`, and for `add_variant` a name that the consumer doesn't know, so a milder change may break fewer.
+- `free` has just the changes for which `impacts` names nobody, and making one adds no break, with the same exception for `add_variant`.
+
+About obligations:
+- Each promise is exactly what the reads need together, and is owed to just the consumers that need the field to be there or to have some type. A schema keeps them all exactly when its report is safe.
 - Withdrawing a consumer adds no obligation, and makes none stricter.
-- Each obligation's promise is exactly what the reads need together. A schema keeps them all exactly when its report is safe.
-- Making one change that's listed in `free` adds no break. For `add_variant`, that's a case that the consumer doesn't read into yet.
+
+Each loop in the package ends, and none of its own indexes or sums can fail.
+
+### Where the proofs stop
+- They start from a Read that has already been built, and end at the values that a call returns. So they cover neither the text of a path nor that of a report.
+- A change is defined as a difference between two Schemas' slots. That editing a Shape makes that difference is only tested.
+- They're about one change at a time, and about calls that return. A call can run out of memory, and of the library code that the package calls, only what `Schema(shape)` uses is proved not to panic.
 
 ## What's only tested
-- Reading and printing paths, and turning a shape into a Schema.
-- That every reported break can really happen, that `impacts` names the right consumers, and that each of its harmless changes is in `free`. These are compared on random schemas with a model that makes records and tries to read them.
-- Which changes apply to a position, the reasons for a break, `owed_to`, `broken_consumers()`, the notices and all wording.
-- Size: test/large.stet runs 20,000 fields against 200,000 reads, in under two seconds and 300 MB, and a record that is nested 500 deep. Depth has no set limit, but memory grows with its square.
+- Reading and printing paths, including which fields a `?` marks.
+- The reasons for a break, and that a record really fails at the very path that's reported. These, the notices, `impacts` and `free` are compared on random schemas with models that make records and try to read them.
+- That narrowing a schema, or adding a field that nobody reads, adds no break.
+- The order of slots, impacts and `owed_to`, and that no impact or notice is repeated.
+- All wording, including what an InvalidSchema says, and that a report's text doesn't depend on the order of the declarations.
+- Size: test/large.stet runs 20,000 fields against 200,000 reads, and a record that is nested 500 deep. Measured by hand, that takes under two seconds and 300 MB. Depth has no set limit, but memory grows with its square.

@@ -43,3 +43,10 @@ test "an enumeration or a variant needs a name, but a record may be empty" {
   expect refusal(:list(:variant([]))) == "no values or cases are listed at outer[]"
   expect refusal(:record([])) == "accepted"
 }
+
+test "of several faults, the first is reported, and a record's own comes before those inside it" {
+  expect refusal(:record([required("a", :values([])), required("a", :text)]))
+    == `"a" is listed twice at outer`
+  expect refusal(:record([required("b", :list(:values([]))), required("a", :values([]))]))
+    == "no values or cases are listed at outer.b[]"
+}
