@@ -1,26 +1,104 @@
-// Checks that a consumer with no fallback costs about as much as one that has a fallback.
-import fieldneeds { Read, Registry, Schema, Understands, case, reads, required }
+// Checks that each call's time grows with its input, and not with the square of it. One large input
+// is compared with many small ones of the same total size, so the machine's speed doesn't matter.
+import fieldneeds { Read, Registry, Schema, Shape, Understands, case, reads, required }
 
-data TooSlow { with_fallback: Duration, without: Duration }
+const small_size = 125
+const times_larger = 64
 
-fn time_check(events: [Text], understands: Understands) -> Duration {
-  fields = List.filled_by(10, at => required("f{at}", :text))
-  schema = Schema(:variant(events.map(event => case(event, fields))))
-  var declared: List<Read> = [reads(".", understands)]
-  for event in events {
-    for field in fields { declared.push(reads(":{event}.{field.name}", :text)) }
+// A large input may miss the cache more often. Quadratic work would be `times_larger` times slower.
+const allowed_slowdown = 8
+
+// What the producer has many of, and how one read lists them all.
+type Subject = fields | values | values_or_other | cases | cases_or_other
+
+// Whether the reads all belong to one consumer, or each to its own.
+type Readers = one_consumer | many_consumers
+
+// Whether the read that lists every name comes before the others or after them.
+type Order = list_first | list_last
+
+type Call = schema | needs | obligations | check | impacts | report_text
+
+data World { shape: Shape, registry: Registry }
+data TooSlow { count: Int }
+
+// The producer has `size` names at one position. One read lists them, and `size` more pass by.
+fn world(subject: Subject, readers: Readers, order: Order, size: Size) -> World {
+  names = List.filled_by(size, at => "name{at}")
+  shape: Shape = match subject {
+    :fields => :record(names.map(name => required(name, :text)))
+    :values | :values_or_other => :values(names)
+    :cases | :cases_or_other => :variant(names.map(name => case(name, [required("id", :text)])))
   }
 
+  listing: Understands = match subject {
+    :fields => :anything
+    :values => :values(names)
+    :values_or_other => :values_or_other(names)
+    :cases => :cases(names)
+    :cases_or_other => :cases_or_other(names)
+  }
+
+  var declared: List<Read> = names.map(name => match subject {
+    :fields => reads(name, :integer)  // These all break, so the report is long too.
+    :values | :values_or_other => reads(".", :text)
+    :cases | :cases_or_other => reads(":{name}.id", :text)
+  })
+
+  declared.insert(if order is :list_first { 0 } else { size }, reads(".", listing))
+
   var registry = Registry()
-  registry.declare("archive", declared)
-  start = Clock.monotonic()
-  if not registry.check(schema).is_safe() { panic("every event suits this consumer") }
-  Clock.monotonic() - start
+  match readers {
+    :one_consumer => registry.declare("team", declared)
+    :many_consumers => for at, one in declared { registry.declare("team{at}", [one]) }
+  }
+
+  World { shape, registry }
+}
+
+// The best of a few tries, since other work on the machine only ever adds time.
+fn time_of(call: Call, given: World, repeats: Int) -> Duration {
+  schema = Schema(given.shape)
+  var best = 1h
+  for _ in 0..5 {
+    start = Clock.monotonic()
+    for _ in 0..repeats {
+      size = match call {
+        :schema => Schema(given.shape).slots.size
+        :needs => given.registry.needs().size
+        :obligations => given.registry.obligations().size
+        :check => given.registry.check(schema).breaks.size + 1
+        :impacts => given.registry.impacts(schema).size
+        :report_text => "{given.registry.check(schema)}".size
+      }
+
+      if size == 0 { panic("every call has an answer here") }
+    }
+
+    best = min(best, Clock.monotonic() - start)
+  }
+
+  best
 }
 
 fn main() {
-  events = List.filled_by(4000, at => "event{at}")
-  with_fallback = time_check(events, :cases_or_other(events))
-  without = time_check(events, :cases(events))
-  if without > with_fallback * 8 { fail TooSlow { with_fallback, without } }
+  var count = 0
+  for subject in Subject.all {
+    for readers in Readers.all {
+      for order in Order.all {
+        small = world(subject, readers, order, small_size)
+        large = world(subject, readers, order, small_size * times_larger)
+        for call in Call.all {
+          apart = time_of(call, small, times_larger)
+          together = time_of(call, large, 1)
+          if together > apart * allowed_slowdown {
+            Log.line("{call}, {subject}, {readers}, {order}: {together} against {apart}")
+            count += 1
+          }
+        }
+      }
+    }
+  }
+
+  if count > 0 { fail TooSlow { count } }
 }
