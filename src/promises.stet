@@ -35,18 +35,18 @@ pub fn Allowed.admits(self, kind: Kind) -> Bool {
   }
 }
 
-// Allows just what both allow.
-fn Allowed.narrowed_by(self, other: Allowed) -> Allowed {
+// Keeps just what both allow. It works in place, since a long list of names can meet many reads.
+fn Allowed.narrow(edit self, other: Allowed) {
   claim every kind: Kind {
-    result.admits(kind) == (@admits(kind) and other.admits(kind))
+    @admits(kind) == ((old self).admits(kind) and other.admits(kind))
   }
 
-  match (self, other) {
+  self = match (self, other) {
     (:anything, _) | (:number, :integer) | (:text, :values(_)) | (:variant, :cases(_)) => other
-    (_, :anything) | (:integer, :number) | (:values(_), :text) | (:cases(_), :variant) => self
+    (_, :anything) | (:integer, :number) | (:values(_), :text) | (:cases(_), :variant) => return
     (:values(ours), :values(theirs)) => only_values(ours.intersection(theirs))
     (:cases(ours), :cases(theirs)) => only_cases(ours.intersection(theirs))
-    else => if self == other { self } else { :nothing }
+    else => if self == other { return } else { :nothing }
   }
 }
 
@@ -66,8 +66,17 @@ pub fn Promise.is_empty(self) -> Bool { not @is_required and @allowed is :anythi
 
 // The least that keeps both promises.
 pub fn Promise.joined_with(self, other: Promise) -> Promise {
-  Promise {
-    is_required: @is_required or other.is_required,
-    allowed: @allowed.narrowed_by(other.allowed),
+  claim result.is_required == (@is_required or other.is_required)
+  claim every kind: Kind {
+    result.allowed.admits(kind) == (@allowed.admits(kind) and other.allowed.admits(kind))
   }
+
+  var joined = copy self
+  joined.join(other)
+  joined
+}
+
+fn Promise.join(edit self, other: Promise) {
+  @is_required = @is_required or other.is_required
+  @allowed.narrow(other.allowed)
 }

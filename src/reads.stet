@@ -128,7 +128,7 @@ fn add_promises(edit promises: Map<FieldPath, Promise>, one: Read) {
     }
 
     edit promise = promises.get_or_insert(one.path.first_steps(depth), Promise {})
-    promise = promise.joined_with(one.promise_at(depth))
+    promise.join(one.promise_at(depth))
   }
 }
 

@@ -160,7 +160,7 @@ fn combined(readers: Map<Text, Promise>) -> Obligation {
   var promise = Promise {}, owed_to = List<Text>()
   for consumer, needed in readers {
     if needed.is_empty() { continue }
-    promise = promise.joined_with(needed)
+    promise.join(needed)
     owed_to.push(consumer)
   }
 
