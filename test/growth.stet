@@ -1,6 +1,7 @@
 // Checks that each call's time grows with its input, and not with the square of it. One large input
 // is compared with many small ones of the same total size, so the machine's speed doesn't matter.
 import fieldneeds { Read, Registry, Schema, Shape, Understands, case, reads, required }
+import unix
 
 const small_size = 125
 const times_larger = 64
@@ -56,12 +57,14 @@ fn world(subject: Subject, readers: Readers, order: Order, size: Size) -> World 
   World { shape, registry }
 }
 
+fn cpu_time() -> Duration { 1us * (unix.Process.read_clock(:thread) / 1000) }
+
 // The best of a few tries, since other work on the machine only ever adds time.
 fn time_of(call: Call, given: World, repeats: Int) -> Duration {
   schema = Schema(given.shape)
   var best = 1h
-  for _ in 0..5 {
-    start = Clock.monotonic()
+  for _ in 0..3 {
+    start = cpu_time()
     for _ in 0..repeats {
       size = match call {
         :schema => Schema(given.shape).slots.size
@@ -75,7 +78,7 @@ fn time_of(call: Call, given: World, repeats: Int) -> Duration {
       if size == 0 { panic("every call has an answer here") }
     }
 
-    best = min(best, Clock.monotonic() - start)
+    best = min(best, cpu_time() - start)
   }
 
   best
