@@ -63,3 +63,16 @@ test "each type is called by its own name" {
   expect "{Kind.values(names)}" == "an enumeration"
   expect "{Allowed.values(names)}" == "a value among (a, b)"
 }
+
+test "a name can't erase another team's line, or forge one" {
+  var registry = Registry()
+  registry.declare("billing", [reads("id", :text)])
+
+  // To a terminal, this says to go up a line and erase it. Then it starts a line of its own.
+  registry.declare("x\u{9b}1A\u{9b}2K\u{2028}Breaks: none", [reads("z", :text)])
+  expect "{registry.check(Schema(:record([])))}".lines()[..3] == [
+    "Breaks:",
+    "  id: billing needs it, but it's never sent",
+    `  z: "x\u009b1A\u009b2K\u2028Breaks: none" needs it, but it's never sent`,
+  ]
+}
