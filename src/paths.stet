@@ -16,7 +16,7 @@ pub data InvalidPath { written: Text, offset: Size, expected: Text }
 
 InvalidPath is Shown {
   fn text(self) -> Text {
-    "the path {json.quote(@written)} needs {@expected} at byte {@offset}"
+    "the path {quoted(@written)} needs {@expected} at byte {@offset}"
   }
 }
 
@@ -58,7 +58,22 @@ FieldPath is Shown {
 
 fn written_name(name: Str) -> Text {
   is_bare = not name.is_empty() and name.bytes.all(byte => bare_name.has(byte))
-  if is_bare { name } else { json.quote(name) }
+  if is_bare { name } else { quoted(name) }
+}
+
+// A JSON string that's safe to show. JSON itself lets some control characters, line breaks and
+// direction marks through, and those could hide or forge the text around them.
+fn quoted(text: Str) -> Text {
+  var written = ""
+  for char in json.quote(text).chars {
+    if char.is_unsafe_to_print() {
+      for unit in "{char}".to_utf16() { written.add("\\u{unit.hex(4)}") }
+    } else {
+      written.push_char(char)
+    }
+  }
+
+  written
 }
 
 // A step as a consumer writes it. A `?` after a field says that the consumer can do without it.

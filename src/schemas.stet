@@ -56,7 +56,7 @@ pub type InvalidSchema = repeated_name(path: FieldPath, name: Text) | no_names(p
 InvalidSchema is Shown {
   fn text(self) -> Text {
     match self {
-      :repeated_name(path, name) => "{json.quote(name)} is listed twice at {path}"
+      :repeated_name(path, name) => "{quoted(name)} is listed twice at {path}"
       :no_names(path) => "no values or cases are listed at {path}"
     }
   }
