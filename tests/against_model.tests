@@ -72,11 +72,12 @@ test "what's owed after a withdrawal was owed before it" (seed: u64) {
   var rng = random.new(seed)
   var registry = registry_of(random_world(edit rng).teams)
   before = registry.obligations()
-  expect registry.withdraw("y")
+  leaving: Text = each("x", "y", "z")
+  expect registry.withdraw(leaving)
 
   for path, after in registry.obligations() {
     expect before[path].promise.joined_with(after.promise) == before[path].promise
-    expect after.owed_to == before[path].owed_to.filter(consumer => consumer != "y")
+    expect after.owed_to == before[path].owed_to.filter(consumer => consumer != leaving)
   }
 }
 

@@ -26,6 +26,19 @@ test "a report is sorted by field, and quotes odd names" {
   ]
 }
 
+test "a break or a notice names every value that the consumer doesn't know" {
+  var registry = Registry()
+  registry.declare("billing", [reads(".", :values(["paid"]))])
+  registry.declare("mailer", [reads(".", :values_or_other(["held"]))])
+  expect "{registry.check(Schema(:values(["void", "paid", "held", "new"])))}".lines() == [
+    "Breaks:",
+    "  .: billing has no fallback for held, new, void",
+    "Affected, but not broken:",
+    "  .: mailer would fall back for new, paid, void",
+    "Free to change: none",
+  ]
+}
+
 test "a conflict is spelled out" {
   var registry = Registry()
   registry.declare("old", [reads("id?", :integer)])
