@@ -3,7 +3,8 @@
 
 pub module
 
-// Schemas and reads come from other teams, so none of them may crash a caller or hang it.
+// Schemas and reads come from other teams, so none of them may fail a guard or loop forever. These
+// lines don't limit memory, which grows with the square of a path's depth.
 must only panic explicitly
 must terminate
 
