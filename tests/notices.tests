@@ -1,4 +1,4 @@
-import fieldneeds { Notice, Registry, Schema, case, optional, reads, required }
+import fieldneeds { Case, Notice, Registry, Schema, case, optional, reads, required }
 import ./orders { bank, card, consumers, current, with_field, without }
 
 fn notices(registry: Registry, proposed: Schema) -> List<(Text, Text, List<Notice>)> {
@@ -54,4 +54,49 @@ test "a consumer keeps each of its notices at one path" {
 
   expect notices(registry, current())
     == [("status", "mailer", [:falls_back(["placed"]), :falls_back(["paid"])])]
+}
+
+// It lists only cards, but it has code of its own for cash.
+fn tills() -> Registry {
+  var registry = Registry()
+  registry.declare("tills", [
+    reads("payment", :cases_or_other(["card"])),
+    reads("payment:cash.till", :integer),
+  ])
+
+  registry
+}
+
+fn paid_by(cases: [Case]) -> Schema { Schema(:record([required("payment", :variant(cases))])) }
+
+fn cash() -> Case { case("cash", [required("till", :integer)]) }
+
+test "a consumer that breaks inside a case isn't also said to fall back for it" {
+  expect "{tills().check(paid_by([case("card"), case("cash")]))}".lines()[..3] == [
+    "Breaks:",
+    "  payment:cash.till: tills needs it, but it's never sent",
+    "Affected, but not broken: none",
+  ]
+}
+
+test "a case is left out of the notice only for the consumer that reads inside it" {
+  var registry = tills()
+  registry.declare("mailer", [reads("payment", :cases_or_other(["card"]))])
+  expect "{registry.check(paid_by([case("card"), cash(), case("wallet")]))}".lines()[..5] == [
+    "Breaks: none",
+    "Affected, but not broken:",
+    "  payment: mailer would fall back for cash, wallet",
+    "  payment: tills would fall back for wallet",
+    "Free to change:",
+  ]
+}
+
+test "reading inside a case doesn't make up for a list that rules it out" {
+  var registry = Registry()
+  registry.declare("tills", [
+    reads("payment:cash.till", :integer),
+    reads("payment", :cases(["card"])),
+  ])
+  expect "{registry.check(paid_by([case("card"), cash()]))}".lines()[..3]
+    == ["Breaks:", "  payment: tills has no fallback for cash", "Affected, but not broken: none"]
 }
