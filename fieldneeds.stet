@@ -21,6 +21,7 @@ part src/meaning
 part src/shape_meaning
 part laws/changes
 part laws/impacts
+part laws/notices
 part laws/records
 part laws/false_alarms
 part laws/lemmas

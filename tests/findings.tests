@@ -115,8 +115,13 @@ pub fn expected_breaks(teams: [Team], shape: Shape) -> Findings<Reason> {
   breaks
 }
 
-// What one read would notice at the position that's `depth` steps along its path.
-fn notice_at(access: Access, records: [Value], depth: Int) -> Notice? {
+// Whether the team opens this value's payload itself, in any of its reads.
+fn opens(team: Team, steps: [Step], value: Value) -> Bool {
+  value is :case(name, _) and team.accesses.any(access => visits(access, steps + [:case(name)]))
+}
+
+// What one of a team's reads would notice at the position that's `depth` steps along its path.
+fn notice_at(team: Team, access: Access, records: [Value], depth: Int) -> Notice? {
   sent = values_at(records, access.steps[..depth])
   if sent.is_empty() {
     outer = values_at(records, access.steps[..depth - 1])
@@ -130,7 +135,8 @@ fn notice_at(access: Access, records: [Value], depth: Int) -> Notice? {
     else => return none
   }
 
-  others = names_in(sent).keys().filter(name => not known.has(name))
+  unopened = sent.filter(value => not opens(team, access.steps, value))
+  others = names_in(unopened).keys().filter(name => not known.has(name))
   if others.has(stranger) { return :open_text }
   if others.is_empty() { none } else { :falls_back(others) }
 }
@@ -143,7 +149,7 @@ pub fn expected_notices(teams: [Team], shape: Shape) -> Findings<Notice> {
     for access in team.accesses {
       for depth in 0..=access.steps.size {
         path = FieldPath { steps: access.steps[..depth] }
-        notice = notice_at(access, records, depth) else continue
+        notice = notice_at(team, access, records, depth) else continue
         if broken.has((path, team.name)) { continue }
 
         edit found = notices.get_or_insert(path, Map()).get_or_insert(team.name, [])
