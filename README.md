@@ -74,7 +74,7 @@ Describe a field that may be null as `optional`. Each case's fields are its own,
 
 A Report prints as above, and has `is_safe()`, `broken_consumers()` and three maps by path:
 - `breaks` has the consumers that break there, and why.
-- `notices` has those that cope, but never get a field that they read or a case that they read inside, or would use their fallback. Look here for a rename that would silently lose data. A value or a case that a consumer only lists can be dropped with no notice.
+- `notices` has those that cope, but never get a field that they read or a case that they read inside, or would use their fallback. A case that a consumer reads, or reads inside, never goes to its fallback. Look here for a rename that would silently lose data. A value or a case that a consumer only lists can be dropped with no notice.
 - `free` has the changes that break nobody, out of `remove`, `make_optional`, `change_type`, `allow_fractions` and `add_variant`. That includes removing a field whose readers can all do without it, so look in `needs()` to see whether anyone reads it.
 
 Narrowing never breaks anyone, so it isn't listed: requiring a field, or dropping a value or a case. A new field is safe under any name that nobody reads yet, and so is a new case where `add_variant` is free. If someone already reads that name, `check` the schema that has it.
@@ -89,6 +89,7 @@ About the shape that the producer wrote, and the records that it allows:
 About a report:
 - A consumer is in `breaks` at a path just when a read of its own conflicts with the schema there. `broken_consumers()` has each of them once, in order of name.
 - Where a consumer doesn't break, its notices tell of just what it would lose: a field that it reads or a case that it reads inside, if that's never sent, and each name, or open text, that goes to the fallback of an `_or_other` read.
+- A consumer is never said to fall back for a case that it reads, or reads inside.
 - Removing a field that nobody reads doesn't change who breaks, or where.
 - A new value or case breaks only consumers that read that position with no fallback, or that already read inside the new case.
 
@@ -114,7 +115,7 @@ Each loop in the package ends, and none of its own indexes or sums can fail.
 - Reading and printing paths, including which fields a `?` marks.
 - The reasons for a break, and that a record really fails at the very path that's reported. These, the notices, `impacts` and `free` are compared on random schemas with models that make records and try to read them.
 - That narrowing a schema, or adding a field that nobody reads, adds no break.
-- The order of slots, impacts and `owed_to`, and that no impact or notice is repeated.
+- The order of slots, impacts and `owed_to`, that no impact or notice is repeated, and that no fallback notice is left with no names.
 - All wording, including what an InvalidSchema says, that a report's text doesn't depend on the order of the declarations, and that no name can put a control character or a line break in it.
 - Size: test/large.stet runs 20,000 fields against 200,000 reads, and a record that is nested 500 deep. Measured by hand, that takes under two seconds and 300 MB. Depth has no set limit, but memory grows with its square, to 3 GB for one path of 8,000 steps. So limit the length of a path that comes from someone you don't trust.
 - Speed: test/growth.stet checks that the time to build a Schema or ask about it grows in step with the number of fields, names, reads and consumers. A report can still be far larger than its input, since each break or notice has its own list of names.

@@ -120,15 +120,6 @@ spec fn Read.has_no_fallback_at(self, position: FieldPath) -> Bool {
   @path == position and @understands is :values(_) | :cases(_)
 }
 
-spec fn FieldPath.is_within(self, outer: FieldPath) -> Bool { outer.steps.is_prefix_of(@steps) }
-
-// The path leads into the case `name` of the variant at `position`.
-spec fn FieldPath.enters(self, position: FieldPath, name: Text) -> Bool {
-  @is_within(position)
-    and @steps.get(position.steps.size) is some(:case(entered))
-    and entered == name
-}
-
 spec fn Schema.agrees_at(self, other: Schema, path: FieldPath) -> Bool {
   identical(@slots.get(path), other.slots.get(path))
 }

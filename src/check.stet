@@ -57,8 +57,7 @@ pub fn Registry.check(self, proposed: Schema) -> Report {
 
   claim every path: FieldPath, consumer: Text, loss: Loss {
     is_noted(result.notices, path, consumer, loss)
-      == (not result.blames(path, consumer)
-        and any one in @reads_of(consumer) { one.suffers(loss, proposed, path) })
+      == (not result.blames(path, consumer) and loses(@reads_of(consumer), loss, proposed, path))
   }
 
   needs = @needs()

@@ -124,6 +124,15 @@ pub spec fn FieldPath.parent(self) -> FieldPath {
   FieldPath { steps: @steps[..max(@steps.size - 1, 0)] }
 }
 
+pub spec fn FieldPath.is_within(self, outer: FieldPath) -> Bool { outer.steps.is_prefix_of(@steps) }
+
+// The path leads into the case `name` of the variant at `position`.
+pub spec fn FieldPath.enters(self, position: FieldPath, name: Text) -> Bool {
+  @is_within(position)
+    and @steps.get(position.steps.size) is some(:case(entered))
+    and entered == name
+}
+
 pub spec fn Schema.keeps(self, path: FieldPath, promise: Promise) -> Bool {
   slot = @slots.get(path) else return not (promise.is_required and @sends_record_around(path))
   not (slot.is_optional and promise.is_required) and promise.allowed.admits(slot.kind)
@@ -196,6 +205,16 @@ pub spec fn Read.suffers(self, loss: Loss, schema: Schema, path: FieldPath) -> B
         sent.has(name) and not known.has(name)
     else => false
   }
+}
+
+// The same for all that a consumer reads. A case that one read enters isn't lost to another.
+pub spec fn loses(declared: [Read], loss: Loss, schema: Schema, path: FieldPath) -> Bool {
+  not handles_itself(declared, path, loss)
+    and any one in declared { one.suffers(loss, schema, path) }
+}
+
+pub spec fn handles_itself(declared: [Read], path: FieldPath, loss: Loss) -> Bool {
+  loss is :name(name) and any one in declared { one.path.enters(path, name) }
 }
 
 pub spec fn Notice.tells_of(self, loss: Loss) -> Bool {

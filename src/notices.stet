@@ -18,7 +18,7 @@ fn find_notices(
   claim every path: FieldPath, consumer: Text, loss: Loss {
     is_noted(result, path, consumer, loss)
       == (entry_at(breaks, path, consumer) is none
-        and any one in (consumers.get(consumer) else []) { one.suffers(loss, schema, path) })
+        and loses(consumers.get(consumer) else [], loss, schema, path))
   }
 
   var notices = Map<FieldPath, Map<Text, List<Notice>>>()
@@ -27,9 +27,10 @@ fn find_notices(
       is_noted(notices, path, name, loss)
         == (not _rest.has(name)
           and entry_at(breaks, path, name) is none
-          and any one in (consumers.get(name) else []) { one.suffers(loss, schema, path) })
+          and loses(consumers.get(name) else [], loss, schema, path))
     }
 
+    entered = entered_cases(declared)
     spec before = notices
     for at, one in declared {
       invariant every path: FieldPath, name: Text, loss: Loss {
@@ -37,16 +38,51 @@ fn find_notices(
           == (is_noted(before, path, name, loss)
             or (name == consumer
               and entry_at(breaks, path, name) is none
+              and not is_entered(entered, path, loss)
               and any done in declared[..at] { done.suffers(loss, schema, path) }))
       }
 
-      (path, notice) = one.notice(schema) else continue
+      (path, notice) = one.notice(schema, entered) else continue
       if breaks.get(path) is some(broken) and broken.has(consumer) { continue }
       add_notice(edit notices, path, consumer, notice)
     }
   }
 
   notices
+}
+
+// For each variant, the cases that a consumer reads or reads inside. It handles those itself, so
+// they never reach its fallback.
+fn entered_cases(declared: [Read]) -> Map<FieldPath, Set<Text>> {
+  claim every path: FieldPath, loss: Loss {
+    is_entered(result, path, loss) == handles_itself(declared, path, loss)
+  }
+
+  var entered = Map<FieldPath, Set<Text>>()
+  for at, one in declared {
+    invariant every path: FieldPath, loss: Loss {
+      is_entered(entered, path, loss) == handles_itself(declared[..at], path, loss)
+    }
+
+    spec before = entered
+    for depth, step in one.path.steps {
+      invariant every path: FieldPath, name: Text {
+        is_entered(entered, path, :name(name))
+          == (is_entered(before, path, :name(name))
+            or (path.steps.size < depth and one.path.enters(path, name)))
+      }
+
+      if step is :case(name) {
+        entered.get_or_insert(one.path.first_steps(depth), Set()).add(name)
+      }
+    }
+  }
+
+  entered
+}
+
+spec fn is_entered(entered: Map<FieldPath, Set<Text>>, path: FieldPath, loss: Loss) -> Bool {
+  loss is :name(name) and entered.get(path) is some(cases) and cases.has(name)
 }
 
 fn add_notice(
@@ -65,9 +101,9 @@ fn add_notice(
 }
 
 // Follows this read as far as the schema lets it go.
-fn Read.notice(self, schema: Schema) -> (FieldPath, Notice)? {
+fn Read.notice(self, schema: Schema, entered: Map<FieldPath, Set<Text>>) -> (FieldPath, Notice)? {
   claim every path: FieldPath, loss: Loss {
-    @suffers(loss, schema, path)
+    (@suffers(loss, schema, path) and not is_entered(entered, path, loss))
       == (result is some((at, notice)) and at == path and notice.tells_of(loss))
   }
 
@@ -103,15 +139,16 @@ fn Read.notice(self, schema: Schema) -> (FieldPath, Notice)? {
   }
 
   slot = try schema.slots.get(@path)
-  (@path, try @understands.fallback_use(slot.kind))
+  (@path, try @understands.fallback_use(slot.kind, entered.get(@path)))
 }
 
-fn Understands.fallback_use(self, kind: Kind) -> Notice? {
+fn Understands.fallback_use(self, kind: Kind, entered: read Set<Text>?) -> Notice? {
   match (self, kind) {
     (:values_or_other(_), :text) => :open_text
     (:values_or_other(known), :values(sent)) | (:cases_or_other(known), :variant(sent)) => {
-      others = sent.difference(Set.of(known))
-      if others.is_empty() { none } else { :falls_back(others.into_list()) }
+      var others = sent.difference(Set.of(known)).into_list()
+      if entered is some(cases) { others.retain(name => not cases.has(name)) }
+      if others.is_empty() { none } else { :falls_back(others) }
     }
     else => none
   }

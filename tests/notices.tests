@@ -1,4 +1,4 @@
-import fieldneeds { Case, Notice, Registry, Schema, case, optional, reads, required }
+import fieldneeds { Case, Notice, Registry, Schema, Shape, case, optional, reads, required }
 import ./orders { bank, card, consumers, current, with_field, without }
 
 fn notices(registry: Registry, proposed: Schema) -> List<(Text, Text, List<Notice>)> {
@@ -99,4 +99,22 @@ test "reading inside a case doesn't make up for a list that rules it out" {
   ])
   expect "{registry.check(paid_by([case("card"), cash()]))}".lines()[..3]
     == ["Breaks:", "  payment: tills has no fallback for cash", "Affected, but not broken: none"]
+}
+
+test "a case that's read is left out of each notice for its variant, and for no other" {
+  payment: Shape = :variant([case("card"), cash(), case("wallet")])
+  var registry = Registry()
+  registry.declare("tills", [
+    reads("payment", :cases_or_other(["card"])),
+    reads(each("payment:cash", "payment:cash.till"), :anything),
+    reads("payment", :cases_or_other(["card", "cash"])),
+    reads("payment", :cases_or_other(["wallet"])),
+    reads("refund", :cases_or_other(["card"])),
+  ])
+
+  proposed = Schema(:record([required("payment", payment), required("refund", payment)]))
+  expect notices(registry, proposed) == [
+    ("payment", "tills", [:falls_back(["wallet"]), :falls_back(["card"])]),
+    ("refund", "tills", [:falls_back(["cash", "wallet"])]),
+  ]
 }
