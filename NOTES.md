@@ -1,14 +1,7 @@
 # Notes
 
 ## Open questions
-- **Can a new variant break a consumer that has a fallback?** The spec says no. But a consumer may declare reads inside a case before the producer sends it, and then it handles that case itself and doesn't fall back. We take it to have no fallback for that one case, and report it if the new payload doesn't suit those reads. Staying silent would hide a real break.
-  - Until the case is sent, `add_variant` is still listed as free there, and the only warning is a notice that the consumer never gets that case. The alternative is to have `impacts` name that consumer, and not call the change free.
-- **What are "the values it understands"?** We take them to be a type, or the names in an enumeration or a variant. Ranges of numbers and formats of text can't be declared.
-- **Is a change free if a consumer only loses something that it can do without?** We say yes, since nobody breaks. So if a consumer reads `note?`, `free` lists removing `note` just as if nobody read it. That consumer only gets a notice once a schema without `note` is checked. The alternative is to leave such a removal out of `free`, or to mark it.
-- **Should there be a limit on depth?** There's none, and memory grows with its square. One read of 8,000 steps, which is 16 KB of text, makes each `check` take 3 s and 3 GB, and a deep shape costs about as much. No real record is that deep, but someone who may declare reads could use up the caller's memory. The alternative is a limit that the caller can set, in `reads` and `Schema`.
-- **Is null the same as absent?** We take it to be. So a consumer that copes with a missing field but not with null is called safe, and a null item in a list or a map can only be described as `:anything`. The alternative is to declare the two separately.
-- **Are records, maps and variants ever interchangeable?** We say no, though in JSON all three may be objects. Reading `labels.env?` from a map breaks, and there's no way to read just one key. So does reading `payment.amount` when every case has an amount. The alternative is to accept both.
-- **Should a consumer hear that a name it lists is no longer sent?** It doesn't now. Dropping `paid` gives no notice to a consumer of `:values(["placed", "paid"])`. The alternative is a notice, which would also go to each consumer that lists a name ahead of time.
+None.
 
 ## Rules that must always hold
 1. If a proposed schema allows a record that a consumer can't read, that consumer is reported, at the field that's at fault.
@@ -20,9 +13,15 @@
 7. `impacts` names just the consumers that a change could break. Here and in rule 6, `add_variant` means a value, or a case that nobody reads inside yet.
 8. A consumer is only reported if the schema allows a record that it can't read.
 9. A consumer is never said to fall back for a case that it reads, or reads inside.
+10. A removal names as its remaining readers just the consumers that would be told "reads it, but would never get it" at that field, once it was removed. So none of them is one that it breaks.
 
 ## Other rules
 - A schema is judged by itself, and not against an earlier one. A consumer that was already broken is reported again.
+- A removal is free even if it has remaining readers, since nobody breaks. They're sorted and given once, in a report's free changes and for every removal in `impacts`.
+- Until a case is sent, `add_variant` can be free at its variant, even if a consumer already reads inside that case.
+- What a consumer understands is a type, or the names in an enumeration or a variant. Ranges of numbers and formats of text can't be declared.
+- Null is the same as absent. So a consumer that tolerates absence is taken to tolerate null, and a null item in a list or a map can only be described as `:anything`.
+- Records, maps and variants are different kinds. Reading `labels.env?` from a map breaks, and so does reading `payment.amount` when every case has an amount.
 - A fault is reported once, at the outermost position. A missing record isn't repeated for each field inside it.
 - All of a consumer's reads apply. If one tolerates absence or has a fallback and another doesn't, the stricter one decides. Reads that contradict each other are accepted, and show up as a conflict.
 - Reading inside one case implies a fallback for the others, unless the consumer also declares `:cases(names)` there.
