@@ -12,6 +12,7 @@ fn main() {
   var registry = Registry()
   registry.declare("billing", [reads("id", :text), reads("payment", :cases(["card"]))])
   registry.declare("fraud", [reads("payment:card.last4", :text), reads("note?", :text)])
+  registry.declare("mailer", [reads("coupon?", :text)])
 
   proposed = Schema(:record([
     required("id", :text),
@@ -28,7 +29,7 @@ Breaks:
 Affected, but not broken:
   note: fraud reads it, but would never get it
 Free to change:
-  coupon: remove, change type
+  coupon: remove (still read by mailer)
   payment:cash: change type
 ```
 demo/main.stet is a longer example, which also prints the obligations and withdraws a consumer.
@@ -69,13 +70,14 @@ Describe a field that may be null as `optional`. Each case's fields are its own,
 | `registry.needs()` | By path, who reads or passes through it, and what each needs. Look one up with `FieldPath("a.b")`. |
 | `registry.obligations()` | By path, the combined promise and who it's owed to. It allows `:nothing` where expectations conflict. |
 | `registry.check(schema)` | Returns a Report, which is described below. |
-| `registry.impacts(schema)` | Lists each change that could be made to the schema, with the consumers that it would break. |
+| `registry.impacts(schema)` | Lists each change that could be made to the schema, with the consumers that it `breaks`. A removal also has `still_read_by`: those that read the field, or anything inside it, and can do without it. |
 | `schema.violations(path, promise)` | Says how a schema fails to keep one promise. |
 
-A Report prints as above, and has `is_safe()`, `broken_consumers()` and three maps by path:
+A Report prints as above, and has `is_safe()`, `broken_consumers()` and four maps by path:
 - `breaks` has the consumers that break there, and why.
 - `notices` has those that cope, but never get a field that they read or a case that they read inside, or would use their fallback. A case that a consumer reads, or reads inside, never goes to its fallback. Look here for a rename that would silently lose data. A value or a case that a consumer only lists can be dropped with no notice.
-- `free` has the changes that break nobody, out of `remove`, `make_optional`, `change_type`, `allow_fractions` and `add_variant`. That includes removing a field whose readers can all do without it, so look in `needs()` to see whether anyone reads it.
+- `free` has the changes that break nobody, out of `remove`, `make_optional`, `change_type`, `allow_fractions` and `add_variant`. That includes removing a field whose readers can all do without it.
+- `still_read_by` names those readers, in order of name, for each field that's free to remove and has any. They would silently lose the field. Reading anything inside it counts, but reading a record around it as `:anything` doesn't.
 
 Narrowing never breaks anyone, so it isn't listed: requiring a field, or dropping a value or a case. A new field is safe under any name that nobody reads yet, and so is a new case where `add_variant` is free. If someone already reads that name, `check` the schema that has it.
 

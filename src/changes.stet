@@ -33,7 +33,13 @@ fn Promise.survives(self, change: Change) -> Bool {
   }
 }
 
-pub data Impact { path: FieldPath, change: Change, breaks: List<Text> }
+pub data Impact {
+  path: FieldPath,
+  change: Change,
+  breaks: List<Text>,
+  // For a removal, the consumers that read the field but can do without it, in order of name.
+  still_read_by: List<Text> = [],
+}
 
 // Each change that could be made to a schema, in the schema's order, with those that it would
 // break.
@@ -80,8 +86,12 @@ fn impacts_at(
     lists_broken(impact.breaks, needs, impact.path, impact.change)
   }
 
-  possible_changes(path, slot)
-    .map(change => Impact { path, change, breaks: broken_by(needs, path, change) })
+  possible_changes(path, slot).map(change => Impact {
+    path,
+    change,
+    breaks: broken_by(needs, path, change),
+    still_read_by: if change is :remove { remaining_readers(needs, path) } else { [] },
+  })
 }
 
 fn broken_by(
@@ -94,6 +104,12 @@ fn broken_by(
 
   readers = needs.get(path) else return []
   readers.filter((_, promise) => not promise.survives(change)).keys()
+}
+
+// The consumers that read a field, or anything inside it, and would survive its removal.
+fn remaining_readers(needs: Map<FieldPath, Map<Text, Promise>>, path: FieldPath) -> List<Text> {
+  readers = needs.get(path) else return []
+  readers.filter((_, promise) => promise.survives(:remove)).keys().sorted()
 }
 
 fn find_free(
@@ -127,6 +143,20 @@ fn free_changes(
   }
 
   possible_changes(path, slot).filter(change => broken_by(needs, path, change).is_empty())
+}
+
+fn find_still_read(
+  needs: Map<FieldPath, Map<Text, Promise>>,
+  free: Map<FieldPath, List<Change>>,
+) -> Map<FieldPath, List<Text>> {
+  var still_read = Map<FieldPath, List<Text>>()
+  for path, changes in free {
+    if not changes.has(:remove) { continue }
+    readers = remaining_readers(needs, path)
+    if not readers.is_empty() { still_read[path] = readers }
+  }
+
+  still_read
 }
 
 spec fn is_free(

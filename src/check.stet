@@ -17,6 +17,9 @@ pub data Report {
   notices: Map<FieldPath, Map<Text, List<Notice>>>,
   // For each position in the schema, the further changes that would break nobody, if there are any.
   free: Map<FieldPath, List<Change>>,
+  // For each field that's free to remove, the consumers that would go without it, in order of name,
+  // if there are any.
+  still_read_by: Map<FieldPath, List<Text>> = Map(),
 }
 
 pub fn Report.is_safe(self) -> Bool { @breaks.is_empty() }
@@ -64,7 +67,8 @@ pub fn Registry.check(self, proposed: Schema) -> Report {
   proof needs_decide_who_withstands(self, needs)
   breaks = find_breaks(needs, proposed)
   notices = find_notices(@consumers, proposed, breaks)
-  Report { breaks, notices, free: find_free(needs, proposed) }
+  free = find_free(needs, proposed)
+  Report { breaks, notices, free, still_read_by: find_still_read(needs, free) }
 }
 
 fn find_breaks(

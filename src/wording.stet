@@ -79,13 +79,25 @@ Change is Shown {
 // The lines are sorted, so the text doesn't depend on the order in which consumers were declared.
 Report is Shown {
   fn text(self) -> Text {
-    free = @free.map((path, changes) => "{path}: {changes.map(change => "{change}").join(", ")}")
+    free = @free.map((path, changes) => @free_line(path, changes))
     [
       section("Breaks", consumer_lines(@breaks)),
       section("Affected, but not broken", consumer_lines(@notices)),
       section("Free to change", free),
     ].join("\n")
   }
+}
+
+fn Report.free_line(self, path: FieldPath, changes: [Change]) -> Text {
+  described = changes.map(change => {
+    if change is :remove and @still_read_by.get(path) is some(readers) {
+      "{change} (still read by {listed(readers)})"
+    } else {
+      "{change}"
+    }
+  })
+
+  "{path}: {described.join(", ")}"
 }
 
 fn consumer_lines<T: Shown>(by_field: Map<FieldPath, Map<Text, List<T>>>) -> List<Text> {

@@ -9,8 +9,16 @@ const times_larger = 64
 // A large input may miss the cache more often. Quadratic work would be `times_larger` times slower.
 const allowed_slowdown = 8
 
-// What the producer has many of, and how one read lists them all.
-type Subject = fields | values | values_or_other | cases | cases_or_other
+// What the producer has many of, and how one read lists them all. The reads can do without
+// `spare_fields`, and all share the `one_spare_field`.
+type Subject =
+  | fields
+  | spare_fields
+  | one_spare_field
+  | values
+  | values_or_other
+  | cases
+  | cases_or_other
 
 // Whether the reads all belong to one consumer, or each to its own.
 type Readers = one_consumer | many_consumers
@@ -27,13 +35,13 @@ data TooSlow { count: Int }
 fn world(subject: Subject, readers: Readers, order: Order, size: Size) -> World {
   names = List.filled_by(size, at => "name{at}")
   shape: Shape = match subject {
-    :fields => :record(names.map(name => required(name, :text)))
+    :fields | :spare_fields | :one_spare_field => :record(names.map(name => required(name, :text)))
     :values | :values_or_other => :values(names)
     :cases | :cases_or_other => :variant(names.map(name => case(name, [required("id", :text)])))
   }
 
   listing: Understands = match subject {
-    :fields => :anything
+    :fields | :spare_fields | :one_spare_field => :anything
     :values => :values(names)
     :values_or_other => :values_or_other(names)
     :cases => :cases(names)
@@ -42,6 +50,8 @@ fn world(subject: Subject, readers: Readers, order: Order, size: Size) -> World 
 
   var declared: List<Read> = names.map(name => match subject {
     :fields => reads(name, :integer)  // These all break, so the report is long too.
+    :spare_fields => reads("{name}?", :text)
+    :one_spare_field => reads("name0?", :text)
     :values | :values_or_other => reads(".", :text)
     :cases | :cases_or_other => reads(":{name}.id", :text)
   })

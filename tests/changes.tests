@@ -1,5 +1,6 @@
-import fieldneeds { Case, Change, FieldPath, Registry, Schema, Shape, Step }
+import fieldneeds { Case, Change, FieldPath, Impact, Registry, Schema, Shape, Step }
 import random
+import ./findings { expected_notices }
 import ./model { Team, failures, registry_of }
 import ./orders { consumers, current }
 import ./worlds { positions, random_shape, random_world }
@@ -133,4 +134,44 @@ test "making a change breaks just the consumers that were predicted" {
       expect is_listed == impact.breaks.is_empty()
     }
   }
+}
+
+// Removes a field, and lists the teams that would then look for it in vain without failing.
+fn left_without(teams: [Team], shape: Shape, path: FieldPath) -> List<Text> {
+  after = changed(shape, path.steps, :remove, :anything) else panic("only a field can be removed")
+  notices = expected_notices(teams, after)
+  told = notices.get(path) else return []
+  told.filter((_, found) => found.has(:never_sent)).keys().sorted()
+}
+
+test "a removal names just the consumers that would go without the field" {
+  var rng = random.new(6), seen = List<Impact>()
+  for _ in 0..1000 {
+    var world = random_world(edit rng)
+    rng.shuffle(edit world.teams)
+    registry = registry_of(world.teams)
+    schema = Schema(world.shape)
+
+    var named_as_free = Map<FieldPath, List<Text>>()
+    for impact in registry.impacts(schema) {
+      expected = if impact.change is :remove {
+        left_without(world.teams, world.shape, impact.path)
+      } else {
+        []
+      }
+
+      expect impact.still_read_by == expected
+      if impact.breaks.is_empty() and not expected.is_empty() {
+        named_as_free[impact.path] = expected
+      }
+
+      seen.push(impact)
+    }
+
+    expect registry.check(schema).still_read_by == named_as_free
+  }
+
+  // Both sorts of removal have to come up for this test to show much.
+  expect seen.any(impact => impact.still_read_by.size > 1 and impact.breaks.is_empty())
+  expect seen.any(impact => impact.still_read_by.size > 1 and not impact.breaks.is_empty())
 }

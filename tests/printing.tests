@@ -10,6 +10,7 @@ fn lines_with(name: Str) -> List<Text> {
     reads("{quoted}:{quoted}", :boolean),
     reads("sent", :values(["other {name}"])),
     reads("spare", :values_or_other([])),
+    reads("extra?", :text),
     reads("unsent?", :cases([name])),
   ])
 
@@ -17,6 +18,7 @@ fn lines_with(name: Str) -> List<Text> {
     required(name, :variant([case(name, [required(name, :text)])])),
     required("sent", :values([name])),
     required("spare", :values([name])),
+    required("extra", :text),
   ]))
 
   var lines = "{registry.check(schema)}".split('\n').map(line => "{line}")
