@@ -17,7 +17,6 @@ None.
 
 ## Other rules
 - A schema is judged by itself, and not against an earlier one. A consumer that was already broken is reported again.
-- A removal is free even if it has remaining readers, since nobody breaks. They're sorted and given once, in a report's free changes and for every removal in `impacts`.
 - Until a case is sent, `add_variant` can be free at its variant, even if a consumer already reads inside that case.
 - What a consumer understands is a type, or the names in an enumeration or a variant. Ranges of numbers and formats of text can't be declared.
 - Null is the same as absent. So a consumer that tolerates absence is taken to tolerate null, and a null item in a list or a map can only be described as `:anything`.

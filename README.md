@@ -70,7 +70,7 @@ Describe a field that may be null as `optional`. Each case's fields are its own,
 | `registry.needs()` | By path, who reads or passes through it, and what each needs. Look one up with `FieldPath("a.b")`. |
 | `registry.obligations()` | By path, the combined promise and who it's owed to. It allows `:nothing` where expectations conflict. |
 | `registry.check(schema)` | Returns a Report, which is described below. |
-| `registry.impacts(schema)` | Lists each change that could be made to the schema, with the consumers that it `breaks`. A removal also has `still_read_by`: those that read the field, or anything inside it, and can do without it. |
+| `registry.impacts(schema)` | Lists each change that could be made to the schema, with the consumers that it `breaks`. A removal also has `still_read_by`: those that read the field, or anything inside it, and can do without it, in order of name. |
 | `schema.violations(path, promise)` | Says how a schema fails to keep one promise. |
 
 A Report prints as above, and has `is_safe()`, `broken_consumers()` and four maps by path:
@@ -100,6 +100,7 @@ About the five kinds of change:
 - If making one adds a break for a consumer, `impacts` names that consumer. For `add_variant`, that's a case that the consumer doesn't read into yet.
 - Each consumer that it names is broken once the change is made. For `change_type` that's a change to `:anything`, and for `add_variant` a name that the consumer doesn't know, so a milder change may break fewer.
 - `free` has just the changes for which `impacts` names nobody, and making one adds no break, with the same exception for `add_variant`.
+- A removal's `still_read_by` has just the consumers that would get a notice that they never get that field, once it was removed. They're in order of name, once each, and none is a consumer that it breaks. A report has these names for its free removals, and for nothing else.
 
 About obligations:
 - Each promise is exactly what the reads need together, and is owed to just the consumers that need the field to be there or to have some type. A schema keeps them all exactly when its report is safe.

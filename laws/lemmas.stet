@@ -52,6 +52,16 @@ proof fn needs_decide_who_withstands(
   }
 }
 
+proof fn needs_decide_who_remains(registry: Registry, needs: Map<FieldPath, Map<Text, Promise>>) {
+  require every path: FieldPath, consumer: Text {
+    lists_need(needs, path, consumer, registry.reads_of(consumer))
+  }
+
+  claim every path: FieldPath, consumer: Text {
+    remains(needs, path, consumer) == can_do_without(registry.reads_of(consumer), path)
+  }
+}
+
 proof fn a_promise_survives_as_its_reads_do(
   promise: Promise,
   declared: [Read],

@@ -55,8 +55,16 @@ pub fn Registry.impacts(self, schema: Schema) -> List<Impact> {
     }
   }
 
+  claim every impact in result {
+    is_ascending(impact.still_read_by) and every consumer: Text {
+      impact.still_read_by.has(consumer)
+        == (impact.change is :remove and can_do_without(@reads_of(consumer), impact.path))
+    }
+  }
+
   needs = @needs()
   proof needs_decide_who_withstands(self, needs)
+  proof needs_decide_who_remains(self, needs)
   var impacts = List<Impact>()
   for path, slot in schema.slots {
     invariant every at: FieldPath, change: Change {
@@ -66,6 +74,8 @@ pub fn Registry.impacts(self, schema: Schema) -> List<Impact> {
     invariant every impact in impacts {
       lists_broken(impact.breaks, needs, impact.path, impact.change)
     }
+
+    invariant every impact in impacts { names_remaining(impact, needs) }
 
     impacts.append(impacts_at(needs, path, slot))
   }
@@ -85,6 +95,8 @@ fn impacts_at(
   claim every impact in result {
     lists_broken(impact.breaks, needs, impact.path, impact.change)
   }
+
+  claim every impact in result { names_remaining(impact, needs) }
 
   possible_changes(path, slot).map(change => Impact {
     path,
@@ -108,6 +120,9 @@ fn broken_by(
 
 // The consumers that read a field, or anything inside it, and would survive its removal.
 fn remaining_readers(needs: Map<FieldPath, Map<Text, Promise>>, path: FieldPath) -> List<Text> {
+  claim is_ascending(result)
+  claim every consumer: Text { result.has(consumer) == remains(needs, path, consumer) }
+
   readers = needs.get(path) else return []
   readers.filter((_, promise) => promise.survives(:remove)).keys().sorted()
 }
@@ -149,6 +164,12 @@ fn find_still_read(
   needs: Map<FieldPath, Map<Text, Promise>>,
   free: Map<FieldPath, List<Change>>,
 ) -> Map<FieldPath, List<Text>> {
+  claim every _, readers in result { is_ascending(readers) and not readers.is_empty() }
+  claim every path: FieldPath, consumer: Text {
+    is_named(result, path, consumer)
+      == (is_listed(free, path, :remove) and remains(needs, path, consumer))
+  }
+
   var still_read = Map<FieldPath, List<Text>>()
   for path, changes in free {
     if not changes.has(:remove) { continue }
@@ -194,4 +215,19 @@ spec fn need_survives(
   change: Change,
 ) -> Bool {
   (entry_at(needs, path, consumer) else Promise {}).survives(change)
+}
+
+spec fn names_remaining(impact: Impact, needs: Map<FieldPath, Map<Text, Promise>>) -> Bool {
+  is_ascending(impact.still_read_by) and every consumer: Text {
+    impact.still_read_by.has(consumer)
+      == (impact.change is :remove and remains(needs, impact.path, consumer))
+  }
+}
+
+spec fn remains(
+  needs: Map<FieldPath, Map<Text, Promise>>,
+  path: FieldPath,
+  consumer: Text,
+) -> Bool {
+  entry_at(needs, path, consumer) is some(promise) and not promise.is_required
 }

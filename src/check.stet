@@ -63,8 +63,18 @@ pub fn Registry.check(self, proposed: Schema) -> Report {
       == (not result.blames(path, consumer) and loses(@reads_of(consumer), loss, proposed, path))
   }
 
+  claim every _, readers in result.still_read_by {
+    is_ascending(readers) and not readers.is_empty()
+  }
+
+  claim every path: FieldPath, consumer: Text {
+    is_named(result.still_read_by, path, consumer)
+      == (is_listed(result.free, path, :remove) and can_do_without(@reads_of(consumer), path))
+  }
+
   needs = @needs()
   proof needs_decide_who_withstands(self, needs)
+  proof needs_decide_who_remains(self, needs)
   breaks = find_breaks(needs, proposed)
   notices = find_notices(@consumers, proposed, breaks)
   free = find_free(needs, proposed)

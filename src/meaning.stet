@@ -185,6 +185,24 @@ pub spec fn is_listed(free: Map<FieldPath, List<Change>>, path: FieldPath, chang
   free.get(path) is some(changes) and changes.has(change)
 }
 
+// A consumer reads this field, or something inside it, and none of its reads needs it to be there.
+pub spec fn can_do_without(declared: [Read], path: FieldPath) -> Bool {
+  (any one in declared { one.visits(path) }) and every one in declared { not one.demands(path) }
+}
+
+pub spec fn is_named(
+  by_field: Map<FieldPath, List<Text>>,
+  path: FieldPath,
+  consumer: Text,
+) -> Bool {
+  by_field.get(path) is some(names) and names.has(consumer)
+}
+
+// The names are sorted, and none is repeated.
+pub spec fn is_ascending(names: [Text]) -> Bool {
+  every at in 1..names.size { names[at - 1] < names[at] }
+}
+
 // What a consumer can lose without breaking: a field or a case, one name, or text that it doesn't
 // know.
 pub spec type Loss = whole_position | name(Text) | unknown_text
