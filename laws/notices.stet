@@ -68,8 +68,4 @@ proof fn a_removal_for_one_consumer(
   claim every one in declared {
     one.suffers(:whole_position, after, field) == one.visits(field)
   }
-
-  prove after.sends_record_around(field)
-  prove has_place_in(before.slots, field)
-  prove has_place_in(after.slots, field)
 }

@@ -115,6 +115,8 @@ proof fn reads_from_depth(
   claim one.succeeds_on(value, depth)
 
   here = one.path.first_steps(depth)
+
+  // The read doesn't fail here, so it accepts the kind that this shape has.
   prove schema.slots.get(here) is some(slot)
     and shape.has_kind(slot.kind)
     and one.accepts(here, slot.kind)
@@ -125,6 +127,8 @@ proof fn reads_from_depth(
 
   if one.path.steps.get(depth) is some(step) {
     next = one.path.first_steps(depth + 1)
+
+    // The next position in the root is the next one in this shape, which lets the proof recurse.
     prove identical(root.at(next), shape.inside(step))
     if shape.inside(step) is some(inner) {
       match (step, value) {

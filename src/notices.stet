@@ -59,11 +59,7 @@ fn entered_cases(declared: [Read]) -> Map<FieldPath, Set<Text>> {
   }
 
   var entered = Map<FieldPath, Set<Text>>()
-  for at, one in declared {
-    invariant every path: FieldPath, loss: Loss {
-      is_entered(entered, path, loss) == handles_itself(declared[..at], path, loss)
-    }
-
+  for one in declared {
     spec before = entered
     for depth, step in one.path.steps {
       invariant every path: FieldPath, name: Text {
@@ -134,7 +130,6 @@ fn Read.notice(self, schema: Schema, entered: Map<FieldPath, Set<Text>>) -> (Fie
     if not step.container().admits(outer.kind) { return none }
 
     inner = @path.first_steps(depth + 1)
-    prove schema.slots.has(inner) or @suffers(:whole_position, schema, inner)
     if not schema.slots.has(inner) { return (inner, :never_sent) }
   }
 
