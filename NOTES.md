@@ -1,7 +1,9 @@
 # Notes
 
 ## Open questions
-None.
+Both are about a comparison, which follows the ticket's words for now.
+- When text is narrowed to an enumeration, a consumer that "would fall back for any text that it doesn't know" is newly affected by "would fall back for USD". It's a notice that it didn't have, though USD already went to its fallback. Should it be left out?
+- A consumer that broke inside a case that's now dropped, or inside a removed field that it can do without, is listed as mended, since it isn't cut off. It also gets a notice that it would never get that case or field. Is that a mend, or does it only hide the fault?
 
 ## Rules that must always hold
 1. If a proposed schema allows a record that a consumer can't read, that consumer is reported, at the field that's at fault.
@@ -14,9 +16,12 @@ None.
 8. A consumer is only reported if the schema allows a record that it can't read.
 9. A consumer is never said to fall back for a case that it reads, or reads inside.
 10. A removal names as its remaining readers just the consumers that would be told "reads it, but would never get it" at that field, once it was removed. So none of them is one that it breaks.
+11. A consumer that can read every record of the current schema, but not of the proposed one, has a new break, and a listed change names it.
+12. A comparison's new and old breaks together are just those of the proposed schema judged alone, and none is both.
+13. Requiring fields, narrowing types and dropping names never gives a new break.
 
 ## Other rules
-- A schema is judged by itself, and not against an earlier one. A consumer that was already broken is reported again.
+- `check` judges a schema by itself, so a consumer that was already broken is reported again. Only `compare` tells new breaks from old.
 - Until a case is sent, `add_variant` can be free at its variant, even if a consumer already reads inside that case.
 - What a consumer understands is a type, or the names in an enumeration or a variant. Ranges of numbers and formats of text can't be declared.
 - Null is the same as absent. So a consumer that tolerates absence is taken to tolerate null, and a null item in a list or a map can only be described as `:anything`.
@@ -31,4 +36,9 @@ None.
 - If a shape has several faults, `Schema(shape)` fails with the first that's written, taking a position's own names before anything inside it.
 - Names are compared byte for byte. In a quoted name, half a surrogate pair, such as `\ud800`, is read as U+FFFD.
 - A printed name has its control characters, line breaks and direction marks escaped, as in JSON.
-- A report's text is sorted, so it doesn't depend on the order of the declarations.
+- The text of a report or a comparison is sorted, so it doesn't depend on the order of the declarations.
+- A break's words don't have the names in a wrong type. So a consumer that needs an integer and gets an enumeration has no new break when that gains a value. One wrong type in place of another is a new break, unless it's a narrowing.
+- Where a type changes to an enumeration or a variant, that change is the cause of a new break for a name. No names are gained or dropped there, so nobody "would no longer get" one.
+- A fallback name is old if any of the consumer's notices at that position had it. Each new notice keeps its own list of names, and two that are left with the same names are given once.
+- A consumer that broke at a position had no notice there. So once it's mended, any notice that it has there is new.
+- Mended has a line for each consumer at each position.
