@@ -16,6 +16,8 @@ part src/registry
 part src/check
 part src/changes
 part src/notices
+part src/compare
+part src/differences
 part src/wording
 part src/meaning
 part src/shape_meaning

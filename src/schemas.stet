@@ -43,6 +43,34 @@ pub type Kind =
   | map
   | variant(Names)
 
+// A Kind without its values or cases, which is all that a report says of a type.
+pub type TypeName =
+  | anything
+  | boolean
+  | integer
+  | number
+  | text
+  | enumeration
+  | record
+  | list
+  | map
+  | variant
+
+fn Kind.type_name(self) -> TypeName {
+  match self {
+    :anything => :anything
+    :boolean => :boolean
+    :integer => :integer
+    :number => :number
+    :text => :text
+    :values(_) => :enumeration
+    :record => :record
+    :list => :list
+    :map => :map
+    :variant(_) => :variant
+  }
+}
+
 pub data Slot { kind: Kind, is_optional: Bool }
 
 // A Shape that has been checked, with a slot for each of its positions, outer ones first.

@@ -1,4 +1,4 @@
-// Promises and reports in words, for a person to read.
+// Promises, reports and comparisons in words, for a person to read.
 
 part of fieldneeds
 
@@ -6,6 +6,10 @@ part of fieldneeds
 fn listed(names: [Text]) -> Text { names.sorted().map(name => written_name(name)).join(", ") }
 
 Kind is Shown {
+  fn text(self) -> Text { "{@type_name()}" }
+}
+
+TypeName is Shown {
   fn text(self) -> Text {
     match self {
       :anything => "anything"
@@ -13,11 +17,11 @@ Kind is Shown {
       :integer => "an integer"
       :number => "a number"
       :text => "text"
-      :values(_) => "an enumeration"
+      :enumeration => "an enumeration"
       :record => "a record"
       :list => "a list"
       :map => "a map"
-      :variant(_) => "a variant"
+      :variant => "a variant"
     }
   }
 }
@@ -76,6 +80,20 @@ Change is Shown {
   fn text(self) -> Text { @name.replace("_", " ") }
 }
 
+Difference is Shown {
+  fn text(self) -> Text {
+    match self {
+      :added => "added"
+      :removed => "removed"
+      :made_optional => "made optional"
+      :made_required => "made required"
+      :type_changed(was, now) => "type changed from {was} to {now}"
+      :gains(name) => "gains {written_name(name)}"
+      :drops(name) => "drops {written_name(name)}"
+    }
+  }
+}
+
 // The lines are sorted, so the text doesn't depend on the order in which consumers were declared.
 Report is Shown {
   fn text(self) -> Text {
@@ -98,6 +116,19 @@ fn Report.free_line(self, path: FieldPath, changes: [Change]) -> Text {
   })
 
   "{path}: {described.join(", ")}"
+}
+
+Comparison is Shown {
+  fn text(self) -> Text { section("Changes", change_lines(@changes)) }
+}
+
+fn change_lines(changes: Map<FieldPath, List<Difference>>) -> List<Text> {
+  var lines = List<Text>()
+  for path, differences in changes {
+    for difference in differences { lines.push("{path}: {difference}") }
+  }
+
+  lines
 }
 
 fn consumer_lines<T: Shown>(by_field: Map<FieldPath, Map<Text, List<T>>>) -> List<Text> {

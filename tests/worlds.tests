@@ -18,6 +18,44 @@ pub fn random_world(edit rng: Rng) -> World {
   World { shape, teams }
 }
 
+pub data Proposal { current: Shape, proposed: Shape, teams: List<Team> }
+
+// Some reads were written for the current shape, and some for the proposed one.
+pub fn random_proposal(edit rng: Rng) -> Proposal {
+  World { shape: current, teams: earlier } = random_world(edit rng)
+  proposed = edited(edit rng, current)
+  teams = earlier.map(team => Team {
+    name: team.name,
+    accesses: team.accesses + List.filled_by(rng.below(3), _ => random_access(edit rng, proposed)),
+  })
+
+  Proposal { current, proposed, teams }
+}
+
+// Makes changes of every sort, at any depth, and leaves the rest of the shape as it was.
+fn edited(edit rng: Rng, shape: Shape) -> Shape {
+  if rng.below(8) == 0 { return random_shape(edit rng, rng.below(3)) }
+  match shape {
+    :anything => random_shape(edit rng, rng.below(3))
+    :integer | :number => if rng.below(2) == 0 { :integer } else { :number }
+    :text | :values(_) => if rng.below(4) == 0 { :text } else { :values(some_names(edit rng)) }
+    :list(item) => :list(edited(edit rng, item))
+    :map(item) => :map(edited(edit rng, item))
+    :variant(cases) => :variant(some_names(edit rng).map(name => {
+      kept = cases.first_where(one => one.name == name)
+        else return Case { name, payload: random_shape(edit rng, 2) }
+      Case { name, payload: edited(edit rng, kept.payload) }
+    }))
+    :record(fields) => :record(some_names(edit rng).reversed().map(name => {
+      is_optional = rng.below(3) == 0
+      kept = fields.first_where(field => field.name == name)
+        else return Field { name, shape: random_shape(edit rng, 2), is_optional }
+      Field { name, shape: edited(edit rng, kept.shape), is_optional }
+    }))
+    :boolean => shape
+  }
+}
+
 fn some_names(edit rng: Rng) -> List<Text> {
   chosen = 1 + rng.below(7)
   alphabet.filter(name => (chosen >> (name[0] - 'a')) % 2 == 1)
