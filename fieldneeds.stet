@@ -18,6 +18,7 @@ part src/changes
 part src/notices
 part src/compare
 part src/differences
+part src/faults
 part src/wording
 part src/meaning
 part src/shape_meaning

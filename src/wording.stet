@@ -119,7 +119,13 @@ fn Report.free_line(self, path: FieldPath, changes: [Change]) -> Text {
 }
 
 Comparison is Shown {
-  fn text(self) -> Text { section("Changes", change_lines(@changes)) }
+  fn text(self) -> Text {
+    [
+      section("Changes", change_lines(@changes)),
+      section("New breaks", consumer_lines(@new_breaks)),
+      section("Already broken", consumer_lines(@already_broken)),
+    ].join("\n")
+  }
 }
 
 fn change_lines(changes: Map<FieldPath, List<Difference>>) -> List<Text> {

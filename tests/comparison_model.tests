@@ -1,7 +1,8 @@
 // A slow model of a comparison. It walks the two shapes, takes its breaks and notices from the
 // model of a report, and uses none of the package's logic.
-import fieldneeds { Difference, FieldPath, Shape, Step, TypeName }
-import ./worlds { parts }
+import fieldneeds { Difference, FieldPath, Reason, Shape, Step, TypeName }
+import ./findings { Findings, expected_breaks }
+import ./worlds { Proposal, parts }
 
 pub type Line = (FieldPath, Difference)
 
@@ -66,4 +67,64 @@ pub fn expected_differences(was: Shape, now: Shape, steps: [Step] = []) -> List<
   }
 
   lines
+}
+
+fn findings_at<T: Copy>(findings: Findings<T>, steps: [Step], team: Str) -> List<T> {
+  findings.get(FieldPath { steps })?.get(team) else []
+}
+
+fn is_cut_off(breaks: Findings<Reason>, path: FieldPath, team: Str) -> Bool {
+  List.filled_by(path.steps.size, depth => depth).any(depth => {
+    findings_at(breaks, path.steps[..depth], team).any(reason => {
+      "{reason}".contains("never sent") or "{reason}".contains("but may get")
+    })
+  })
+}
+
+fn one_name_at_a_time(reasons: [Reason]) -> List<Reason> {
+  reasons.flat_map(reason => match reason {
+    :unknown_names(names) => names.map(name => Reason.unknown_names([name]))
+    else => [reason]
+  })
+}
+
+// The ticket's three rules, for a reason that has at most one name.
+fn is_old(
+  given: Proposal,
+  before: Findings<Reason>,
+  path: FieldPath,
+  team: Str,
+  reason: Reason,
+) -> Bool {
+  earlier = one_name_at_a_time(findings_at(before, path.steps, team))
+  if earlier.any(other => "{other}" == "{reason}") { return true }
+  if is_cut_off(before, path, team) or earlier.has(:missing) { return true }
+
+  reason is :wrong_kind(_, _) | :unknown_names(_)
+    and expected_differences(given.current, given.proposed).any(((at, difference)) => {
+      at == path
+        and difference is :type_changed(:anything, _)
+          | :type_changed(:number, :integer)
+          | :type_changed(:text, :enumeration)
+    })
+}
+
+// The proposed shape's old breaks, or its new ones.
+pub fn expected_part(given: Proposal, wants_old: Bool) -> Findings<Reason> {
+  before = expected_breaks(given.teams, given.current)
+  var part: Findings<Reason> = Map()
+  for path, broken in expected_breaks(given.teams, given.proposed) {
+    for team, reasons in broken {
+      var kept = List<Reason>(), names = List<Text>()
+      for reason in one_name_at_a_time(reasons) {
+        if is_old(given, before, path, team, reason) != wants_old { continue }
+        if reason is :unknown_names([name]) { names.push(name) } else { kept.push(reason) }
+      }
+
+      if not names.is_empty() { kept.push(:unknown_names(names)) }
+      if not kept.is_empty() { part.get_or_insert(path, Map())[team] = kept }
+    }
+  }
+
+  part
 }

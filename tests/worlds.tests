@@ -18,6 +18,24 @@ pub fn random_world(edit rng: Rng) -> World {
   World { shape, teams }
 }
 
+// Only requires fields, narrows types and drops names.
+pub fn tightened(edit rng: Rng, shape: Shape) -> Shape {
+  match shape {
+    :anything => random_shape(edit rng, 2)
+    :text => if rng.below(2) == 0 { :values(some_names(edit rng)) } else { :text }
+    :list(item) => :list(tightened(edit rng, item))
+    :map(item) => :map(tightened(edit rng, item))
+    :variant(cases) => :variant(all_but_some(edit rng, cases)
+      .map(one => Case { name: one.name, payload: tightened(edit rng, one.payload) }))
+    :record(fields) => :record(fields.map(field => Field {
+      name: field.name,
+      shape: tightened(edit rng, field.shape),
+      is_optional: field.is_optional and rng.below(2) == 0,
+    }))
+    :boolean | :integer | :number | :values(_) => narrowed(edit rng, shape)
+  }
+}
+
 pub data Proposal { current: Shape, proposed: Shape, teams: List<Team> }
 
 // Some reads were written for the current shape, and some for the proposed one.
