@@ -6,8 +6,9 @@ part of fieldneeds
 pub type ByField<T> = Map<FieldPath, Map<Text, List<T>>>
 
 pub data Comparison {
-  // Each difference between the schemas, whether or not anybody reads it.
-  changes: Map<FieldPath, List<Difference>>,
+  // Each difference between the schemas, whether or not anybody reads it, with the consumers that
+  // it gives a new break, in order of name.
+  changes: Map<FieldPath, Map<Difference, List<Text>>>,
   // The proposed schema's breaks that the proposal is to blame for.
   new_breaks: ByField<Reason>,
   // The rest of its breaks.
@@ -21,5 +22,5 @@ pub fn Registry.compare(self, current: Schema, proposed: Schema) -> Comparison {
   after = @check(proposed)
   (new_breaks, already_broken) =
     divide_breaks(@consumers, current, proposed, before.breaks, after.breaks)
-  Comparison { changes: find_changes(current, proposed), new_breaks, already_broken }
+  Comparison { changes: find_changes(current, proposed, new_breaks), new_breaks, already_broken }
 }

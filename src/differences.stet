@@ -1,4 +1,4 @@
-// What a producer changed between two schemas.
+// What a producer changed between two schemas, and which change causes each new break.
 
 part of fieldneeds
 
@@ -13,11 +13,18 @@ pub type Difference =
   | gains(Text)
   | drops(Text)
 
-fn find_changes(current: Schema, proposed: Schema) -> Map<FieldPath, List<Difference>> {
-  var changes = Map<FieldPath, List<Difference>>()
+fn find_changes(
+  current: Schema,
+  proposed: Schema,
+  new_breaks: ByField<Reason>,
+) -> Map<FieldPath, Map<Difference, List<Text>>> {
+  broken = find_causes(current, proposed, new_breaks)
+  var changes = Map<FieldPath, Map<Difference, List<Text>>>()
   for path in Set.of(current.slots.keys() + proposed.slots.keys()) {
-    differences = differences_at(path, current, proposed)
-    if not differences.is_empty() { changes[path] = differences }
+    for difference in differences_at(path, current, proposed) {
+      consumers = broken.get((path, difference))?.keys() else []
+      changes.get_or_insert(path, Map())[difference] = consumers.sorted()
+    }
   }
 
   changes
@@ -50,4 +57,55 @@ fn slot_differences(was: Slot, now: Slot) -> List<Difference> {
   if now.is_optional and not was.is_optional { differences.push(:made_optional) }
   if was.is_optional and not now.is_optional { differences.push(:made_required) }
   differences
+}
+
+// For each change that causes a new break, the consumers that it breaks.
+fn find_causes(
+  current: Schema,
+  proposed: Schema,
+  new_breaks: ByField<Reason>,
+) -> Map<(FieldPath, Difference), Set<Text>> {
+  var broken = Map<(FieldPath, Difference), Set<Text>>()
+  for path, consumers in new_breaks {
+    for consumer, _ in consumers {
+      for fault in faults_at(new_breaks, path, consumer) {
+        broken.get_or_insert(fault.cause(path, current, proposed), Set()).add(consumer)
+      }
+    }
+  }
+
+  broken
+}
+
+// The change that's to blame for a new break, and where that change is.
+fn Fault.cause(
+  self,
+  path: FieldPath,
+  current: Schema,
+  proposed: Schema,
+) -> (FieldPath, Difference) {
+  was = current.slots.get(path) else return current.addition_around(path)
+  now = proposed.slots.get(path) else return (path, :removed)
+  (
+    path,
+    match self {
+      :optional => :made_optional
+      :unknown_name(name) if was.kind.type_name() == now.kind.type_name() => :gains(name)
+      else => :type_changed(was.kind.type_name(), now.kind.type_name())
+    },
+  )
+}
+
+// The field or the case that a path leaves this schema by. It's found by halves, since trying each
+// step for each break would take the cube of a path's depth.
+fn Schema.addition_around(self, path: FieldPath) -> (FieldPath, Difference) {
+  require not @slots.has(path)
+
+  depths = List.filled_by(path.steps.size, at => at + 1)
+  inside = depths.partition_point(depth => @slots.has(path.first_steps(depth)))
+  if path.steps[inside] is :case(name) {
+    (path.first_steps(inside), :gains(name))
+  } else {
+    (path.first_steps(inside + 1), :added)
+  }
 }

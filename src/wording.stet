@@ -128,10 +128,13 @@ Comparison is Shown {
   }
 }
 
-fn change_lines(changes: Map<FieldPath, List<Difference>>) -> List<Text> {
+fn change_lines(changes: Map<FieldPath, Map<Difference, List<Text>>>) -> List<Text> {
   var lines = List<Text>()
   for path, differences in changes {
-    for difference in differences { lines.push("{path}: {difference}") }
+    for difference, broken in differences {
+      ending = if broken.is_empty() { "" } else { " (breaks {listed(broken)})" }
+      lines.push("{path}: {difference}{ending}")
+    }
   }
 
   lines

@@ -128,3 +128,44 @@ pub fn expected_part(given: Proposal, wants_old: Bool) -> Findings<Reason> {
 
   part
 }
+
+fn is_about(reason: Reason, difference: Difference) -> Bool {
+  match (reason, difference) {
+    (:missing, :removed) | (:optional, :made_optional) => true
+    (:wrong_kind(_, _) | :unknown_names(_), :type_changed(_, _)) => true
+    (:unknown_names(names), :gains(name)) => names == [name]
+    else => false
+  }
+}
+
+fn is_in_addition(path: FieldPath, line: Line) -> Bool {
+  steps = match line.1 {
+    :added => line.0.steps
+    :gains(name) => line.0.steps + [:case(name)]
+    else => return false
+  }
+
+  path.steps.first_items(steps.size) == steps
+}
+
+// Searches all the changes for the cause of each new break, and expects to find just one.
+pub fn expected_blame(given: Proposal) -> Map<Line, List<Text>> {
+  lines = expected_differences(given.current, given.proposed)
+  var blame = Map<Line, List<Text>>()
+  for path, broken in expected_part(given, wants_old: false) {
+    for team, reasons in broken {
+      for reason in one_name_at_a_time(reasons) {
+        causes = lines.filter(line => {
+          (line.0 == path and is_about(reason, line.1)) or is_in_addition(path, line)
+        })
+
+        [cause] = causes else panic("a new break has {causes.size} causes")
+        edit teams = blame.get_or_insert(cause, [])
+        teams.push_unique(team)
+        teams.sort()
+      }
+    }
+  }
+
+  blame
+}

@@ -1,7 +1,8 @@
-// What a comparison lists as changed.
-import fieldneeds { Case, Difference, Registry, Schema, Shape, case, optional, required }
+// What a comparison lists as changed, and whom it says that each change breaks.
+import fieldneeds { Case, Difference, Registry, Schema, Shape, case, optional, reads, required }
 import random
-import ./comparison_model { Line, expected_differences }
+import ./comparison_model { Line, expected_blame, expected_differences }
+import ./model { failures, registry_of }
 import ./worlds { random_proposal }
 
 // What's printed under the first heading, when there are no consumers.
@@ -49,7 +50,7 @@ test "the changes are those that a walk of both shapes finds, once each" {
     var lines = List<Line>()
     for path, found in Registry().compare(Schema(given.current), Schema(given.proposed)).changes {
       expect not found.is_empty()
-      for difference in found { lines.push((path, difference)) }
+      for difference, _ in found { lines.push((path, difference)) }
     }
 
     expected = expected_differences(given.current, given.proposed)
@@ -60,4 +61,43 @@ test "the changes are those that a walk of both shapes finds, once each" {
   // Each sort of change has to come up for this test to show much.
   expect Set.of(seen).has_all(Set.of([:added, :removed, :made_optional, :made_required]))
   expect Set.of(seen).has_all(Set.of([:gains("a"), :drops("a"), :type_changed(:record, :list)]))
+}
+
+test "a break deep inside an addition is blamed on the outermost one" {
+  var registry = Registry()
+  registry.declare("tills b", [reads("a.b.c?:x.d", :text), reads("a.b.c?:x.e", :text)])
+  registry.declare("audit", [reads("a.b.c?", :text)])
+  within = each(optional("c", :variant([case("x")])), required("c", :variant([case("x")])))
+  current = Schema(:record([required("a", :record([required("b", :record([]))]))]))
+  proposed = Schema(:record([required("a", :record([required("b", :record([within]))]))]))
+  expect "{registry.compare(current, proposed)}".lines()[..3]
+    == ["Changes:", `  a.b.c: added (breaks audit, "tills b")`, "New breaks:"]
+}
+
+test "each change names those that it gives a new break, and so everyone who could read before" {
+  var rng = random.new(10), seen = Set<Difference>()
+  for _ in 0..3000 {
+    var given = random_proposal(edit rng)
+    rng.shuffle(edit given.teams)
+    comparison = registry_of(given.teams).compare(Schema(given.current), Schema(given.proposed))
+    var blame = Map<Line, List<Text>>()
+    for path, found in comparison.changes {
+      for difference, broken in found {
+        if broken.is_empty() { continue }
+        blame[(path, difference)] = broken
+        seen.add(difference)
+      }
+    }
+
+    expect blame == expected_blame(given)
+
+    failed_before = failures(given.teams, given.current).map(found => found.1)
+    for (_, team) in failures(given.teams, given.proposed) {
+      expect failed_before.has(team) or blame.any((_, broken) => broken.has(team))
+    }
+  }
+
+  // Each sort of cause has to come up for this test to show much.
+  expect seen.has_all(Set.of([:added, :removed, :made_optional, :gains("a")]))
+  expect seen.has(:type_changed(:boolean, :enumeration))
 }
