@@ -19,6 +19,7 @@ part src/notices
 part src/compare
 part src/differences
 part src/faults
+part src/affected
 part src/wording
 part src/meaning
 part src/shape_meaning

@@ -11,6 +11,8 @@ pub data Comparison {
   changes: Map<FieldPath, Map<Difference, List<Text>>>,
   // The proposed schema's breaks that the proposal is to blame for.
   new_breaks: ByField<Reason>,
+  // Its notices that the consumer didn't have before, and the dropped names that a consumer lists.
+  newly_affected: ByField<Notice>,
   // The rest of its breaks.
   already_broken: ByField<Reason>,
 }
@@ -22,5 +24,8 @@ pub fn Registry.compare(self, current: Schema, proposed: Schema) -> Comparison {
   after = @check(proposed)
   (new_breaks, already_broken) =
     divide_breaks(@consumers, current, proposed, before.breaks, after.breaks)
-  Comparison { changes: find_changes(current, proposed, new_breaks), new_breaks, already_broken }
+  changes = find_changes(current, proposed, new_breaks)
+  var newly_affected = find_new_notices(before.notices, after.notices)
+  add_dropped_names(edit newly_affected, @consumers, changes, after.breaks)
+  Comparison { changes, new_breaks, newly_affected, already_broken }
 }

@@ -203,9 +203,9 @@ pub spec fn is_ascending(names: [Text]) -> Bool {
   every at in 1..names.size { names[at - 1] < names[at] }
 }
 
-// What a consumer can lose without breaking: a field or a case, one name, or text that it doesn't
-// know.
-pub spec type Loss = whole_position | name(Text) | unknown_text
+// What a consumer can lose without breaking: a field or a case, one name, text that it doesn't
+// know, or a name that it lists and that's no longer sent.
+pub spec type Loss = whole_position | name(Text) | unknown_text | dropped_name(Text)
 
 pub spec fn Read.suffers(self, loss: Loss, schema: Schema, path: FieldPath) -> Bool {
   opaque
@@ -240,6 +240,7 @@ pub spec fn Notice.tells_of(self, loss: Loss) -> Bool {
     :never_sent => loss is :whole_position
     :falls_back(names) => loss is :name(name) and names.has(name)
     :open_text => loss is :unknown_text
+    :no_longer_gets(names) => loss is :dropped_name(name) and names.has(name)
   }
 }
 

@@ -72,6 +72,7 @@ Notice is Shown {
       :never_sent => "reads it, but would never get it"
       :falls_back(names) => "would fall back for {listed(names)}"
       :open_text => "would fall back for any text that it doesn't know"
+      :no_longer_gets(names) => "would no longer get {listed(names)}"
     }
   }
 }
@@ -123,6 +124,7 @@ Comparison is Shown {
     [
       section("Changes", change_lines(@changes)),
       section("New breaks", consumer_lines(@new_breaks)),
+      section("Newly affected", consumer_lines(@newly_affected)),
       section("Already broken", consumer_lines(@already_broken)),
     ].join("\n")
   }

@@ -1,7 +1,8 @@
 // A slow model of a comparison. It walks the two shapes, takes its breaks and notices from the
 // model of a report, and uses none of the package's logic.
-import fieldneeds { Difference, FieldPath, Reason, Shape, Step, TypeName }
-import ./findings { Findings, expected_breaks }
+import fieldneeds { Difference, FieldPath, Notice, Reason, Shape, Step, TypeName }
+import ./findings { Findings, expected_breaks, expected_notices }
+import ./model { Team, failures }
 import ./worlds { Proposal, parts }
 
 pub type Line = (FieldPath, Difference)
@@ -168,4 +169,53 @@ pub fn expected_blame(given: Proposal) -> Map<Line, List<Text>> {
   }
 
   blame
+}
+
+// Whether the team lists this name at this position, and doesn't read it as a case.
+fn only_lists(team: Team, steps: [Step], name: Text) -> Bool {
+  team.accesses.all(access => access.steps.first_items(steps.size + 1) != steps + [:case(name)])
+    and team.accesses.any(access => {
+      access.steps == steps and match access.understands {
+        :values(names) | :values_or_other(names) | :cases(names) | :cases_or_other(names) =>
+          names.has(name)
+        else => false
+      }
+    })
+}
+
+pub fn expected_newly_affected(given: Proposal) -> Findings<Notice> {
+  before = expected_notices(given.teams, given.current)
+  var affected: Findings<Notice> = Map()
+  for path, told in expected_notices(given.teams, given.proposed) {
+    for team, notices in told {
+      earlier = findings_at(before, path.steps, team)
+      for notice in notices {
+        var part = notice
+        if notice is :falls_back(names) {
+          part = :falls_back(names.filter(name => {
+            not earlier.any(other => other is :falls_back(had) and had.has(name))
+          }))
+        }
+
+        if earlier.has(part) or part is :falls_back([]) { continue }
+        affected.get_or_insert(path, Map()).get_or_insert(team, []).push_unique(part)
+      }
+    }
+  }
+
+  broken = failures(given.teams, given.proposed)
+  for path, lines in expected_differences(given.current, given.proposed).group_by(line => line.0) {
+    for team in given.teams {
+      names = lines.filter_map(line => match line.1 {
+        :drops(name) if only_lists(team, path.steps, name) => some(name)
+        else => none
+      })
+
+      if names.is_empty() or broken.has((path, team.name)) { continue }
+      edit notices = affected.get_or_insert(path, Map()).get_or_insert(team.name, [])
+      notices.push(:no_longer_gets(names.sorted()))
+    }
+  }
+
+  affected
 }

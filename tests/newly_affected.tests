@@ -1,0 +1,58 @@
+// The notices that a comparison gives.
+import fieldneeds { Notice, Read, Registry, Schema, Shape, case, reads }
+import random
+import ./comparison_model { expected_newly_affected }
+import ./model { registry_of }
+import ./worlds { random_proposal }
+
+// What one consumer is told about the whole record.
+fn told(declared: List<Read>, current: Shape, proposed: Shape) -> List<Notice> {
+  var registry = Registry()
+  registry.declare("team", declared)
+  affected = registry.compare(Schema(current), Schema(proposed)).newly_affected
+  affected.filter((path, _) => path.steps.is_empty()).values().flat_map(found => found["team"])
+}
+
+test "notices that are left with the same new names are given once" {
+  declared = [reads(".", :values_or_other(["a"])), reads(".", :values_or_other(["b"]))]
+  expect told(declared, :values(["a", "b"]), :values(["a", "b"])) == []
+  expect told(declared, :values(["a", "b"]), :values(["a", "b", "c"])) == [:falls_back(["c"])]
+}
+
+test "a fallback for names is a different notice from one for any text" {
+  declared = [reads(".", :values_or_other(["a"]))]
+  expect told(declared, :text, :text) == []
+  expect told(declared, :text, :values(["a", "b"])) == [:falls_back(["b"])]
+  expect told(declared, :values(["a", "b"]), :text) == [:open_text]
+}
+
+test "the dropped names from all of a consumer's lists make one notice" {
+  declared = [reads(".", :values(["c", "a", "c"])), reads(".", :values_or_other(["a", "b", "x"]))]
+  expect told(declared, :values(["a", "b", "c", "d"]), :values(["a"]))
+    == [:no_longer_gets(["b", "c"])]
+}
+
+test "a dropped case that's read is left out, and the others stay" {
+  declared = [reads(".", :cases(["a", "b", "c"])), reads(each(":b", ":b.id?"), :anything)]
+  expect told(declared, :variant([case("a"), case("b"), case("c")]), :variant([case("a")]))
+    == [:no_longer_gets(["c"])]
+}
+
+test "a consumer that breaks there isn't told of a dropped name, even if the break is old" {
+  expect told([reads(".", :values(["a"]))], :values(["a", "b"]), :values(["b"])) == []
+}
+
+test "the notices are those that the model gives" {
+  var rng = random.new(11), seen = List<List<Notice>>()
+  for _ in 0..3000 {
+    given = random_proposal(edit rng)
+    comparison = registry_of(given.teams).compare(Schema(given.current), Schema(given.proposed))
+    expect comparison.newly_affected == expected_newly_affected(given)
+    seen.append(comparison.newly_affected.values().flat_map(by_team => by_team.values()))
+  }
+
+  // Each sort of answer has to come up for this test to show much.
+  expect seen.has([:never_sent]) and seen.has([:open_text])
+  expect seen.any(notices => notices is [:falls_back(_), :no_longer_gets(_)])
+  expect seen.any(notices => notices is [:no_longer_gets([_, _])])
+}
