@@ -15,6 +15,9 @@ pub data Comparison {
   newly_affected: ByField<Notice>,
   // The rest of its breaks.
   already_broken: ByField<Reason>,
+  // The consumers that broke at a position and no longer do, in order of name. One that's now cut
+  // off from there is left out.
+  mended: Map<FieldPath, List<Text>>,
 }
 
 pub fn Comparison.is_safe(self) -> Bool { @new_breaks.is_empty() }
@@ -27,5 +30,6 @@ pub fn Registry.compare(self, current: Schema, proposed: Schema) -> Comparison {
   changes = find_changes(current, proposed, new_breaks)
   var newly_affected = find_new_notices(before.notices, after.notices)
   add_dropped_names(edit newly_affected, @consumers, changes, after.breaks)
-  Comparison { changes, new_breaks, newly_affected, already_broken }
+  mended = find_mended(@consumers, before.breaks, after.breaks)
+  Comparison { changes, new_breaks, newly_affected, already_broken, mended }
 }

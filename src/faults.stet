@@ -1,4 +1,5 @@
-// Telling the breaks that a proposal brings from those that were there already.
+// Telling the breaks that a proposal brings from those that were there already, and from those
+// that it mends.
 
 part of fieldneeds
 
@@ -119,4 +120,22 @@ fn divide_breaks(
 
 fn add_break(edit breaks: ByField<Reason>, path: FieldPath, consumer: Text, reason: Reason) {
   breaks.get_or_insert(path, Map()).get_or_insert(consumer, []).push(reason)
+}
+
+fn find_mended(
+  consumers: Map<Text, List<Read>>,
+  before: ByField<Reason>,
+  after: ByField<Reason>,
+) -> Map<FieldPath, List<Text>> {
+  cut_off = find_cut_off(consumers, after)
+  var mended = Map<FieldPath, List<Text>>()
+  for path, broken in before {
+    names = broken.keys().filter(consumer => {
+      after.get(path)?.get(consumer) is none and not cut_off.has((path, consumer))
+    })
+
+    if not names.is_empty() { mended[path] = names.sorted() }
+  }
+
+  mended
 }

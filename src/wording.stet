@@ -126,6 +126,7 @@ Comparison is Shown {
       section("New breaks", consumer_lines(@new_breaks)),
       section("Newly affected", consumer_lines(@newly_affected)),
       section("Already broken", consumer_lines(@already_broken)),
+      section("Mended", mended_lines(@mended)),
     ].join("\n")
   }
 }
@@ -137,6 +138,15 @@ fn change_lines(changes: Map<FieldPath, Map<Difference, List<Text>>>) -> List<Te
       ending = if broken.is_empty() { "" } else { " (breaks {listed(broken)})" }
       lines.push("{path}: {difference}{ending}")
     }
+  }
+
+  lines
+}
+
+fn mended_lines(mended: Map<FieldPath, List<Text>>) -> List<Text> {
+  var lines = List<Text>()
+  for path, consumers in mended {
+    for consumer in consumers { lines.push("{path}: {written_name(consumer)}") }
   }
 
   lines

@@ -219,3 +219,15 @@ pub fn expected_newly_affected(given: Proposal) -> Findings<Notice> {
 
   affected
 }
+
+pub fn expected_mended(given: Proposal) -> Map<FieldPath, List<Text>> {
+  after = expected_breaks(given.teams, given.proposed)
+  var mended = Map<FieldPath, List<Text>>()
+  for (path, team) in failures(given.teams, given.current).keys().sorted_by(found => found.1[..]) {
+    if findings_at(after, path.steps, team).is_empty() and not is_cut_off(after, path, team) {
+      mended.get_or_insert(path, []).push(team)
+    }
+  }
+
+  mended
+}
