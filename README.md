@@ -1,6 +1,6 @@
 # fieldneeds
 
-A Stet package that says who needs a field. Each consumer of a record declares what it reads. The package combines those declarations into the least that the producer must keep promising, and tests a proposed schema against them: who would break at which field, and what's free to change.
+A Stet package that says who needs a field. Each consumer of a record declares what it reads. The package combines those declarations into the least that the producer must keep promising, and tests a proposed schema against them: who would break at which field, and what's free to change. It also compares a proposed schema with the current one, to say what changed and whom that hurts.
 
 ## Start here
 Add it to your project with `stet add PATH_TO_THIS_FOLDER local/fieldneeds`.
@@ -33,6 +33,42 @@ Free to change:
   payment:cash: change type
 ```
 demo/main.stet is a longer example, which also prints the obligations and withdraws a consumer.
+
+Before a release, compare the proposal with what you send today, so that old faults don't hide new ones:
+```stet
+import local/fieldneeds { Registry, Schema, optional, reads, required }
+
+fn main() {
+  var registry = Registry()
+  registry.declare("mailer", [reads("email", :text), reads("note?", :text)])
+  registry.declare("legacy", [reads("fax", :text)])
+  registry.declare("fraud", [reads("country", :text)])
+
+  current = Schema(:record([required("email", :text), optional("note", :text)]))
+  proposed = Schema(:record([
+    optional("email", :text),
+    optional("message", :text),
+    required("country", :text),
+  ]))
+
+  Console.print("{registry.compare(current, proposed)}")
+}
+```
+```text
+Changes:
+  country: added
+  email: made optional (breaks mailer)
+  message: added
+  note: removed
+New breaks:
+  email: mailer needs it, but it may be left out
+Newly affected:
+  note: mailer reads it, but would never get it
+Already broken:
+  fax: legacy needs it, but it's never sent
+Mended:
+  country: fraud
+```
 
 ## What a consumer declares
 `reads(path, understands)` is one read. It fails if the path is malformed.
@@ -70,16 +106,31 @@ Describe a field that may be null as `optional`. Each case's fields are its own,
 | `registry.needs()` | By path, who reads or passes through it, and what each needs. Look one up with `FieldPath("a.b")`. |
 | `registry.obligations()` | By path, the combined promise and who it's owed to. It allows `:nothing` where expectations conflict. |
 | `registry.check(schema)` | Returns a Report, which is described below. |
+| `registry.compare(current, proposed)` | Returns a Comparison, which is described below. |
 | `registry.impacts(schema)` | Lists each change that could be made to the schema, with the consumers that it `breaks`. A removal also has `still_read_by`: those that read the field, or anything inside it, and can do without it, in order of name. |
 | `schema.violations(path, promise)` | Says how a schema fails to keep one promise. |
 
 A Report prints as above, and has `is_safe()`, `broken_consumers()` and four maps by path:
 - `breaks` has the consumers that break there, and why.
-- `notices` has those that cope, but never get a field that they read or a case that they read inside, or would use their fallback. A case that a consumer reads, or reads inside, never goes to its fallback. Look here for a rename that would silently lose data. A value or a case that a consumer only lists can be dropped with no notice.
+- `notices` has those that cope, but never get a field that they read or a case that they read inside, or would use their fallback. A case that a consumer reads, or reads inside, never goes to its fallback. Look here for a rename that would silently lose data. A value or a case that a consumer only lists can be dropped with no notice here, but a comparison gives one.
 - `free` has the changes that break nobody, out of `remove`, `make_optional`, `change_type`, `allow_fractions` and `add_variant`. That includes removing a field whose readers can all do without it.
 - `still_read_by` names those readers, in order of name, for each field that's free to remove and has any. They would silently lose the field. Reading anything inside it counts, but reading a record around it as `:anything` doesn't.
 
 Narrowing never breaks anyone, so it isn't listed: requiring a field, or dropping a value or a case. A new field is safe under any name that nobody reads yet, and so is a new case where `add_variant` is free. If someone already reads that name, `check` the schema that has it.
+
+### A comparison
+A Comparison prints as above. `is_safe()` is true when it has no new break, and it has five maps by path:
+- `changes` has each Difference, whether or not anybody reads it, with the consumers that it breaks, in order of name. It's one of `added`, `removed`, `made_optional`, `made_required`, `type_changed(was, now)`, and `gains(name)` or `drops(name)` for a value or a case. Nothing more is listed for or inside what was added, removed, gained or dropped, nor inside a changed type. Order is no difference, and a rename is two.
+- `new_breaks` and `already_broken` divide the proposed schema's `breaks` between them. Names with no fallback are taken one at a time, so one line may be split.
+- `newly_affected` has the proposed schema's notices that the consumer didn't have at that position before, again one name at a time. It also has `no_longer_gets(names)`, as in `status: mailer would no longer get refunded`, for dropped names that a consumer lists, with or without a fallback. That leaves out a case that it reads or reads inside, which has its own notice, and a consumer that breaks there.
+- `mended` has the consumers that broke there and no longer do, in order of name, unless they're now cut off from there.
+
+A consumer is *cut off* from everything inside a position where it breaks because that's never sent or has the wrong type. A break is old if any of these holds, and otherwise new:
+- The consumer had it under the current schema, at that position and in the same words.
+- Under the current schema it was cut off from that position, or needed that very field and never got it.
+- It's about a type or a name, and the type there was only narrowed: from anything, from a number to an integer, or from text to an enumeration.
+
+Each new break has one cause: the change at its position that its reason is about, or else the added field or gained case that it's at or inside.
 
 ## What's proved
 The rules are stated in laws/ and on the public functions, in terms that src/meaning.stet and src/shape_meaning.stet define.

@@ -22,6 +22,18 @@ fn lines_with(name: Str) -> List<Text> {
   ]))
 
   var lines = "{registry.check(schema)}".split('\n').map(line => "{line}")
+
+  // Between these two, the name is added, removed, gained and dropped, and it breaks and is mended.
+  other = Schema(:record([
+    required("sent", :values(["other {name}"])),
+    required("spare", :values(["other"])),
+  ]))
+
+  registry.declare("lists {name}", [reads("sent", :values_or_other([name]))])
+  for comparison in [registry.compare(schema, other), registry.compare(other, schema)] {
+    lines.append("{comparison}".split('\n').map(line => "{line}"))
+  }
+
   for path, obligation in registry.obligations() { lines.push("{path}: {obligation}") }
   _ = FieldPath(" {name}") catch e { lines.push("{e}") }
   _ = Schema(:record([required(name, :values([name, name]))])) catch e { lines.push("{e}") }

@@ -1,7 +1,7 @@
 import fieldneeds { Allowed, FieldPath, Kind, Registry, Schema, optional, reads, required }
 import random
 import ./model { registry_of }
-import ./worlds { random_world }
+import ./worlds { random_proposal, random_world }
 
 test "an empty report says so" {
   var registry = Registry()
@@ -56,6 +56,18 @@ test "a report's text doesn't depend on the order of the consumers, or of their 
 
   schema = Schema(world.shape)
   expect "{registry_of(shuffled).check(schema)}" == "{registry_of(world.teams).check(schema)}"
+}
+
+test "a comparison's text doesn't depend on those orders either" (seed: u64) {
+  var rng = random.new(seed)
+  given = random_proposal(edit rng)
+  var shuffled = copy given.teams
+  rng.shuffle(edit shuffled)
+  for edit team in shuffled { rng.shuffle(edit team.accesses) }
+
+  (current, proposed) = (Schema(given.current), Schema(given.proposed))
+  expect "{registry_of(shuffled).compare(current, proposed)}"
+    == "{registry_of(given.teams).compare(current, proposed)}"
 }
 
 test "each type is called by its own name" {

@@ -1,0 +1,220 @@
+// Whole comparisons, as they're printed.
+import fieldneeds { Comparison, Field, Registry, Schema, case, optional, reads, required }
+
+fn compared(registry: Registry, current: [Field], proposed: [Field]) -> Comparison {
+  registry.compare(Schema(:record(current)), Schema(:record(proposed)))
+}
+
+test "old faults are kept apart from new ones" {
+  var registry = Registry()
+  registry.declare("mailer", [reads("email", :text), reads("note?", :text)])
+  registry.declare("legacy", [reads("fax", :text)])
+  registry.declare("fraud", [reads("country", :text)])
+  comparison = compared(
+    registry,
+    [required("email", :text), optional("note", :text)],
+    [optional("email", :text), optional("message", :text), required("country", :text)],
+  )
+
+  expect not comparison.is_safe()
+  expect "{comparison}" == """
+    Changes:
+      country: added
+      email: made optional (breaks mailer)
+      message: added
+      note: removed
+    New breaks:
+      email: mailer needs it, but it may be left out
+    Newly affected:
+      note: mailer reads it, but would never get it
+    Already broken:
+      fax: legacy needs it, but it's never sent
+    Mended:
+      country: fraud
+    """
+}
+
+test "a renamed value is told to those who look for it, and splits a line" {
+  var registry = Registry()
+  registry.declare("billing", [reads("status", :values(["paid", "refunded"]))])
+  registry.declare("mailer", [reads("status", :values_or_other(["paid", "refunded"]))])
+  registry.declare("audit", [reads("status", :text)])
+  comparison = compared(
+    registry,
+    [required("status", :values(["new", "paid", "refunded"]))],
+    [required("status", :values(["returned", "paid", "new"]))],
+  )
+
+  expect not comparison.is_safe()
+  expect "{comparison}" == """
+    Changes:
+      status: drops refunded
+      status: gains returned (breaks billing)
+    New breaks:
+      status: billing has no fallback for returned
+    Newly affected:
+      status: mailer would fall back for returned
+      status: mailer would no longer get refunded
+    Already broken:
+      status: billing has no fallback for new
+    Mended: none
+    """
+}
+
+test "a gained case is the cause of a break inside it" {
+  var registry = Registry()
+  registry.declare("tills", [reads("payment:cash.till", :integer)])
+  registry.declare("billing", [reads("payment", :cases(["card", "bank"]))])
+  registry.declare("ledger", [
+    reads("payment", :cases_or_other(["card", "bank"])),
+    reads("payment:bank.iban", :text),
+  ])
+
+  comparison = compared(
+    registry,
+    [required("payment", :variant([case("card"), case("bank", [required("iban", :text)])]))],
+    [required("payment", :variant([case("card"), case("cash", [required("drawer", :integer)])]))],
+  )
+
+  expect not comparison.is_safe()
+  expect "{comparison}" == """
+    Changes:
+      payment: drops bank
+      payment: gains cash (breaks billing, tills)
+    New breaks:
+      payment: billing has no fallback for cash
+      payment:cash.till: tills needs it, but it's never sent
+    Newly affected:
+      payment: ledger would fall back for cash
+      payment:bank: ledger reads it, but would never get it
+    Already broken: none
+    Mended: none
+    """
+}
+
+test "two changes at one position each name their own consumers" {
+  var registry = Registry()
+  registry.declare("billing", [reads("total", :integer)])
+  registry.declare("audit", [reads("total?", :number)])
+  registry.declare("mailer", [reads("total", :anything)])
+  registry.declare("search", [reads("tags[]", :text)])
+  comparison = compared(
+    registry,
+    [required("total", :integer), required("tags", :list(:text))],
+    [optional("total", :number), required("tags", :list(:record([required("name", :text)])))],
+  )
+
+  expect not comparison.is_safe()
+  expect "{comparison}" == """
+    Changes:
+      tags[]: type changed from text to a record (breaks search)
+      total: made optional (breaks billing, mailer)
+      total: type changed from an integer to a number (breaks billing)
+    New breaks:
+      tags[]: search needs text, but may get a record
+      total: billing needs an integer, but may get a number
+      total: billing needs it, but it may be left out
+      total: mailer needs it, but it may be left out
+    Newly affected: none
+    Already broken: none
+    Mended: none
+    """
+}
+
+test "cutting a consumer off mends nothing, and letting it in shows an old fault" {
+  var registry = Registry()
+  registry.declare("mailer", [reads("customer.email", :text)])
+  fields = [required("customer", :record([optional("email", :text)]))]
+  removal = compared(registry, fields, [])
+  expect not removal.is_safe()
+  expect "{removal}" == """
+    Changes:
+      customer: removed (breaks mailer)
+    New breaks:
+      customer: mailer needs it, but it's never sent
+    Newly affected: none
+    Already broken: none
+    Mended: none
+    """
+
+  addition = compared(registry, [], fields)
+  expect addition.is_safe()
+  expect "{addition}" == """
+    Changes:
+      customer: added
+    New breaks: none
+    Newly affected: none
+    Already broken:
+      customer.email: mailer needs it, but it may be left out
+    Mended:
+      customer: mailer
+    """
+}
+
+test "a narrowed type gives no new break, though the words change" {
+  var registry = Registry()
+  registry.declare("billing", [reads("currency", :values(["EUR"])), reads("meta.rate", :integer)])
+  comparison = compared(
+    registry,
+    [required("currency", :text), optional("meta", :anything)],
+    [
+      required("currency", :values(["EUR", "USD"])),
+      required("meta", :record([required("rate", :number)])),
+    ],
+  )
+
+  expect comparison.is_safe()
+  expect "{comparison}" == """
+    Changes:
+      currency: type changed from text to an enumeration
+      meta: made required
+      meta: type changed from anything to a record
+    New breaks: none
+    Newly affected: none
+    Already broken:
+      currency: billing has no fallback for USD
+      meta.rate: billing needs an integer, but may get a number
+    Mended:
+      meta: billing
+    """
+}
+
+test "an added field is the cause of a break inside it" {
+  var registry = Registry()
+  registry.declare("billing", [reads("discount?.percent", :integer)])
+  registry.declare("mailer", [reads("discount?.code?", :text)])
+  comparison =
+    compared(registry, [], [optional("discount", :record([required("cents", :integer)]))])
+  expect not comparison.is_safe()
+  expect "{comparison}" == """
+    Changes:
+      discount: added (breaks billing)
+    New breaks:
+      discount.percent: billing needs it, but it's never sent
+    Newly affected:
+      discount.code: mailer reads it, but would never get it
+    Already broken: none
+    Mended: none
+    """
+}
+
+test "a long-broken consumer doesn't make a release unsafe" {
+  var registry = Registry()
+  registry.declare("legacy", [reads("fax", :text), reads("note?", :text)])
+  proposed = [required("status", :values(["paid", "new"])), required("id", :text)]
+  comparison = compared(
+    registry,
+    [required("id", :text), required("status", :values(["new", "paid"]))],
+    proposed,
+  )
+
+  expect comparison.is_safe() and not registry.check(Schema(:record(proposed))).is_safe()
+  expect "{comparison}" == """
+    Changes: none
+    New breaks: none
+    Newly affected: none
+    Already broken:
+      fax: legacy needs it, but it's never sent
+    Mended: none
+    """
+}
