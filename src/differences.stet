@@ -31,13 +31,18 @@ fn find_changes(
 }
 
 fn differences_at(path: FieldPath, current: Schema, proposed: Schema) -> List<Difference> {
+  if current.slots.get(path) is some(was) and proposed.slots.get(path) is some(now) {
+    return slot_differences(was, now)
+  }
+
   // Any other position that only one schema has is a case, or is inside a change further out.
-  is_shared_record = current.has_record_around(path) and proposed.has_record_around(path)
-  match (current.slots.get(path), proposed.slots.get(path)) {
-    (some(was), some(now)) => slot_differences(was, now)
-    (none, some(_)) if is_shared_record => [:added]
-    (some(_), none) if is_shared_record => [:removed]
-    else => []
+  if not current.has_record_around(path) or not proposed.has_record_around(path) { return [] }
+  if proposed.slots.has(path) {
+    [:added]
+  } else if current.slots.has(path) {
+    [:removed]
+  } else {
+    []
   }
 }
 

@@ -26,9 +26,19 @@ type Readers = one_consumer | many_consumers
 // Whether the read that lists every name comes before the others or after them.
 type Order = list_first | list_last
 
-type Call = schema | needs | obligations | check | impacts | report_text
+// The last three compare the schema with itself, or with one that has none of its names.
+type Call =
+  | schema
+  | needs
+  | obligations
+  | check
+  | impacts
+  | report_text
+  | compare_same
+  | compare_dropping
+  | compare_gaining
 
-data World { shape: Shape, registry: Registry }
+data World { shape: Shape, bare: Shape, registry: Registry }
 data TooSlow { count: Int }
 
 // The producer has `size` names at one position. One read lists them, and `size` more pass by.
@@ -38,6 +48,12 @@ fn world(subject: Subject, readers: Readers, order: Order, size: Size) -> World 
     :fields | :spare_fields | :one_spare_field => :record(names.map(name => required(name, :text)))
     :values | :values_or_other => :values(names)
     :cases | :cases_or_other => :variant(names.map(name => case(name, [required("id", :text)])))
+  }
+
+  bare: Shape = match subject {
+    :fields | :spare_fields | :one_spare_field => :record([])
+    :values | :values_or_other => :values(["other"])
+    :cases | :cases_or_other => :variant([case("other")])
   }
 
   listing: Understands = match subject {
@@ -64,7 +80,7 @@ fn world(subject: Subject, readers: Readers, order: Order, size: Size) -> World 
     :many_consumers => for at, one in declared { registry.declare("team{at}", [one]) }
   }
 
-  World { shape, registry }
+  World { shape, bare, registry }
 }
 
 fn cpu_time() -> Duration { 1us * (unix.Process.read_clock(:thread) / 1000) }
@@ -72,6 +88,7 @@ fn cpu_time() -> Duration { 1us * (unix.Process.read_clock(:thread) / 1000) }
 // The best of a few tries, since other work on the machine only ever adds time.
 fn time_of(call: Call, given: World, repeats: Int) -> Duration {
   schema = Schema(given.shape)
+  bare = Schema(given.bare)
   var best = 1h
   for _ in 0..3 {
     start = cpu_time()
@@ -83,6 +100,9 @@ fn time_of(call: Call, given: World, repeats: Int) -> Duration {
         :check => given.registry.check(schema).breaks.size + 1
         :impacts => given.registry.impacts(schema).size
         :report_text => "{given.registry.check(schema)}".size
+        :compare_same => "{given.registry.compare(schema, schema)}".size
+        :compare_dropping => "{given.registry.compare(schema, bare)}".size
+        :compare_gaining => "{given.registry.compare(bare, schema)}".size
       }
 
       if size == 0 { panic("every call has an answer here") }

@@ -1,6 +1,6 @@
 // Runs the package on far more than a real team has: 20,000 fields, an enumeration of 5,000 values,
 // 1,000 consumers of 200 reads each, and a record that's nested 500 deep.
-import fieldneeds { FieldPath, Registry, Schema, Shape, reads, required }
+import fieldneeds { FieldPath, Registry, Schema, Shape, optional, reads, required }
 
 const group_count = 200
 const group_size = 100
@@ -13,11 +13,10 @@ fn confirm(holds: Bool, about: Str) {
   if not holds { fail WrongAnswer { about } }
 }
 
-// Every group has lost its field f0, and the enumeration has gained a value.
-fn wide_proposal(codes: [Text]) -> Schema {
-  fields = List.filled_by(group_size, at => required("f{at + 1}", :text))
+fn wide_schema(first_field: Int, codes: [Text]) -> Schema {
+  fields = List.filled_by(group_size, at => required("f{first_field + at}", :text))
   groups = List.filled_by(group_count, at => required("g{at}", :record(fields)))
-  Schema(:record(groups + [required("code", :values(codes + ["new"]))]))
+  Schema(:record(groups + [required("code", :values(codes))]))
 }
 
 fn try_wide() {
@@ -31,7 +30,8 @@ fn try_wide() {
 
   confirm(registry.obligations().size == 2 + group_count * (1 + group_size), "obligations")
 
-  proposed = wide_proposal(codes)
+  // Every group has lost its field f0, and the enumeration has gained a value.
+  proposed = wide_schema(1, codes + ["new"])
   report = registry.check(proposed)
   confirm(report.breaks.size == group_count + 1, "broken fields")
   confirm(report.broken_consumers().size == 10 + 100, "broken consumers")
@@ -41,6 +41,11 @@ fn try_wide() {
     registry.impacts(proposed).count(impact => impact.breaks.is_empty()) == 3 * group_count,
     "impacts",
   )
+
+  comparison = registry.compare(wide_schema(0, codes), proposed)
+  confirm(comparison.changes.size == 2 * group_count + 1, "changes")
+  confirm(comparison.new_breaks == report.breaks, "new breaks")
+  confirm(registry.compare(proposed, proposed).already_broken == report.breaks, "old breaks")
 }
 
 fn try_deep() {
@@ -53,7 +58,22 @@ fn try_deep() {
   confirm(registry.check(Schema(shape)).breaks.keys() == [FieldPath(written)], "the deep field")
 }
 
+// The consumer breaks at every depth of one added field.
+fn try_deep_comparison() {
+  var shape: Shape = :number
+  for _ in 0..depth { shape = :record([optional("a", shape)]) }
+
+  var registry = Registry()
+  registry.declare("deep", [reads("a?" + ".a".repeat(depth - 1), :number)])
+  (empty, nested) = (Schema(:record([])), Schema(shape))
+  added = registry.compare(empty, nested)
+  confirm(added.new_breaks.size == depth - 1, "deep breaks")
+  confirm("{added}".starts_with("Changes:\n  a: added (breaks deep)\nNew"), "the deep cause")
+  confirm(registry.compare(nested, empty).mended.size == depth - 1, "deep mends")
+}
+
 fn main() {
   try_wide()
   try_deep()
+  try_deep_comparison()
 }
