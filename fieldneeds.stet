@@ -23,6 +23,7 @@ part src/affected
 part src/wording
 part src/meaning
 part src/shape_meaning
+part src/comparison_meaning
 part laws/changes
 part laws/impacts
 part laws/notices

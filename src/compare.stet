@@ -23,6 +23,11 @@ pub data Comparison {
 pub fn Comparison.is_safe(self) -> Bool { @new_breaks.is_empty() }
 
 pub fn Registry.compare(self, current: Schema, proposed: Schema) -> Comparison {
+  claim every path: FieldPath, difference: Difference {
+    (line_for(result.changes, path, difference) is not none)
+      == proposed.differs(current, path, difference)
+  }
+
   before = @check(current)
   after = @check(proposed)
   (new_breaks, already_broken) =

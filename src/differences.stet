@@ -18,19 +18,47 @@ fn find_changes(
   proposed: Schema,
   new_breaks: ByField<Reason>,
 ) -> Map<FieldPath, Map<Difference, List<Text>>> {
+  claim every path: FieldPath, difference: Difference {
+    (line_for(result, path, difference) is not none) == proposed.differs(current, path, difference)
+  }
+
   broken = find_causes(current, proposed, new_breaks)
   var changes = Map<FieldPath, Map<Difference, List<Text>>>()
-  for path in Set.of(current.slots.keys() + proposed.slots.keys()) {
-    for difference in differences_at(path, current, proposed) {
-      consumers = broken.get((path, difference))?.keys() else []
-      changes.get_or_insert(path, Map())[difference] = consumers.sorted()
+  paths = Set.of(current.slots.keys() + proposed.slots.keys())
+  for path in paths {
+    invariant every at: FieldPath, difference: Difference {
+      (line_for(changes, at, difference) is not none)
+        == (not _rest.has(at) and proposed.differs(current, at, difference))
     }
+
+    lines = with_consumers(path, differences_at(path, current, proposed), broken)
+    if not lines.is_empty() { changes[path] = lines }
   }
 
   changes
 }
 
+fn with_consumers(
+  path: FieldPath,
+  differences: [Difference],
+  broken: Map<(FieldPath, Difference), Set<Text>>,
+) -> Map<Difference, List<Text>> {
+  claim every difference: Difference { result.has(difference) == differences.has(difference) }
+
+  var lines = Map<Difference, List<Text>>()
+  for difference in differences {
+    consumers = broken.get((path, difference))?.keys() else []
+    lines[difference] = consumers.sorted()
+  }
+
+  lines
+}
+
 fn differences_at(path: FieldPath, current: Schema, proposed: Schema) -> List<Difference> {
+  claim every difference: Difference {
+    result.has(difference) == proposed.differs(current, path, difference)
+  }
+
   if current.slots.get(path) is some(was) and proposed.slots.get(path) is some(now) {
     return slot_differences(was, now)
   }
@@ -47,16 +75,17 @@ fn differences_at(path: FieldPath, current: Schema, proposed: Schema) -> List<Di
 }
 
 fn slot_differences(was: Slot, now: Slot) -> List<Difference> {
-  var differences: List<Difference> = match (was.kind, now.kind) {
-    (:values(before), :values(after)) | (:variant(before), :variant(after)) => after.difference(
-      before
-    ).map(name => Difference.gains(name))
-      + before.difference(after).map(name => Difference.drops(name))
-    else => if was.kind.type_name() == now.kind.type_name() {
-      []
-    } else {
-      [:type_changed(was.kind.type_name(), now.kind.type_name())]
-    }
+  claim every difference: Difference { result.has(difference) == now.differs(was, difference) }
+
+  var differences = List<Difference>()
+  if was.kind.type_name() != now.kind.type_name() {
+    differences.push(:type_changed(was.kind.type_name(), now.kind.type_name()))
+  } else if was.kind is :values(before) | :variant(before)
+      and now.kind is :values(after) | :variant(after) {
+    gained = after.difference(before).into_list()
+    dropped = before.difference(after).into_list()
+    differences.append(gained.map(name => Difference.gains(name)))
+    differences.append(dropped.map(name => Difference.drops(name)))
   }
 
   if now.is_optional and not was.is_optional { differences.push(:made_optional) }
@@ -91,14 +120,13 @@ fn Fault.cause(
 ) -> (FieldPath, Difference) {
   was = current.slots.get(path) else return current.addition_around(path)
   now = proposed.slots.get(path) else return (path, :removed)
-  (
-    path,
-    match self {
-      :optional => :made_optional
-      :unknown_name(name) if was.kind.type_name() == now.kind.type_name() => :gains(name)
-      else => :type_changed(was.kind.type_name(), now.kind.type_name())
-    },
-  )
+  difference: Difference = match self {
+    :optional => :made_optional
+    :unknown_name(name) if was.kind.type_name() == now.kind.type_name() => :gains(name)
+    else => :type_changed(was.kind.type_name(), now.kind.type_name())
+  }
+
+  (path, difference)
 }
 
 // The field or the case that a path leaves this schema by. It's found by halves, since trying each

@@ -75,6 +75,7 @@ pub data Slot { kind: Kind, is_optional: Bool }
 
 // A Shape that has been checked, with a slot for each of its positions, outer ones first.
 pub type Schema { pub readonly slots: Map<FieldPath, Slot> }
+  claim @slots.has(FieldPath { steps: [] })
   claim every path, _ in @slots { has_place_in(@slots, path) }
 
 // With a repeated field, it's unclear which one is sent. With no names, nothing can be sent at all,
