@@ -28,6 +28,24 @@ pub fn Registry.compare(self, current: Schema, proposed: Schema) -> Comparison {
       == proposed.differs(current, path, difference)
   }
 
+  claim every path: FieldPath, consumer: Text, fault: Fault {
+    is_break = has_fault(@check(proposed).breaks, path, consumer, fault)
+    is_old = fault.is_old(@check(current).breaks, path, consumer, proposed.narrows(current, path))
+    has_fault(result.new_breaks, path, consumer, fault) == (is_break and not is_old)
+      and has_fault(result.already_broken, path, consumer, fault) == (is_break and is_old)
+  }
+
+  claim result.is_safe() == is_faultless(result.new_breaks)
+
+  claim every path: FieldPath, consumer: Text {
+    is_named(result.mended, path, consumer)
+      == (@check(current).blames(path, consumer)
+        and not @check(proposed).blames(path, consumer)
+        and not is_cut_off(@check(proposed).breaks, path, consumer))
+  }
+
+  claim every _, names in result.mended { is_ascending(names) and not names.is_empty() }
+
   before = @check(current)
   after = @check(proposed)
   (new_breaks, already_broken) =

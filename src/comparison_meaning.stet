@@ -41,3 +41,93 @@ pub spec fn line_for(
 ) -> List<Text>? {
   (try changes.get(path)).get(difference)
 }
+
+pub spec fn Reason.tells_of(self, fault: Fault) -> Bool {
+  match self {
+    :missing => fault is :missing
+    :optional => fault is :optional
+    :wrong_kind(sent, _) => fault is :wrong_type(name) and name == sent.type_name()
+    :unknown_names(names) => fault is :unknown_name(name) and names.has(name)
+  }
+}
+
+pub spec fn has_fault(
+  breaks: ByField<Reason>,
+  path: FieldPath,
+  consumer: Text,
+  fault: Fault,
+) -> Bool {
+  entry_at(breaks, path, consumer) is some(reasons)
+    and any reason in reasons { reason.tells_of(fault) }
+}
+
+// The consumer breaks here because it's never sent or has the wrong type.
+pub spec fn is_stopped(breaks: ByField<Reason>, path: FieldPath, consumer: Text) -> Bool {
+  entry_at(breaks, path, consumer) is some(reasons)
+    and any reason in reasons { reason is :missing | :wrong_kind(_, _) }
+}
+
+pub spec fn is_cut_off(breaks: ByField<Reason>, path: FieldPath, consumer: Text) -> Bool {
+  any outer: FieldPath {
+    path.is_within(outer)
+      and outer.steps.size < path.steps.size
+      and is_stopped(breaks, outer, consumer)
+  }
+}
+
+pub spec fn Difference.narrows_a_type(self) -> Bool {
+  self is :type_changed(was, now)
+    and was != now
+    and (was is :anything
+      or (was is :number and now is :integer)
+      or (was is :text and now is :enumeration))
+}
+
+pub spec fn Schema.narrows(self, current: Schema, path: FieldPath) -> Bool {
+  current.slots.get(path) is some(was)
+    and @slots.get(path) is some(now)
+    and Difference.type_changed(was.kind.type_name(), now.kind.type_name()).narrows_a_type()
+}
+
+// `before` has the breaks under the current schema.
+pub spec fn Fault.is_old(
+  self,
+  before: ByField<Reason>,
+  path: FieldPath,
+  consumer: Text,
+  is_narrowed: Bool,
+) -> Bool {
+  has_fault(before, path, consumer, self)
+    or is_cut_off(before, path, consumer)
+    or has_fault(before, path, consumer, :missing)
+    or (is_narrowed and self is :wrong_type(_) | :unknown_name(_))
+}
+
+// A consumer only breaks at a position that it reads or passes through.
+spec fn are_all_read(breaks: ByField<Reason>, consumers: Map<Text, List<Read>>) -> Bool {
+  every path: FieldPath, consumer: Text {
+    entry_at(breaks, path, consumer) is none or reaches(consumers, path, consumer)
+  }
+}
+
+spec fn reaches(consumers: Map<Text, List<Read>>, path: FieldPath, consumer: Text) -> Bool {
+  consumers.get(consumer) is some(declared) and any one in declared { one.visits(path) }
+}
+
+pub spec fn is_faultless(breaks: ByField<Reason>) -> Bool {
+  every path: FieldPath, consumer: Text, fault: Fault {
+    not has_fault(breaks, path, consumer, fault)
+  }
+}
+
+// A witness that a reason tells of something.
+spec fn Reason.first_fault(self) -> Fault {
+  claim self is :unknown_names([]) or @tells_of(result)
+
+  match self {
+    :missing => :missing
+    :optional => :optional
+    :wrong_kind(sent, _) => :wrong_type(sent.type_name())
+    :unknown_names(names) => :unknown_name(names.first() else "")
+  }
+}
