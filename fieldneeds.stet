@@ -30,3 +30,4 @@ part laws/notices
 part laws/records
 part laws/false_alarms
 part laws/lemmas
+part laws/causes

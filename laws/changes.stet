@@ -67,6 +67,23 @@ fn Registry.without(self, consumer: Str) -> Registry {
 pub proof fn the_obligations_are_just_enough(registry: Registry, schema: Schema) {
   claim registry.check(schema).is_safe()
     == every path, obligation in registry.obligations() { schema.keeps(path, obligation.promise) }
+
+  // A read that fails is owed a promise that the schema doesn't keep.
+  prove every path: FieldPath, consumer: Text {
+    if registry.check(schema).blames(path, consumer) {
+      registry.obligations().get(path) is some(obligation)
+        and not schema.keeps(path, obligation.promise)
+    }
+  }
+
+  // And a promise that it doesn't keep is owed to a read that fails.
+  prove every path, obligation in registry.obligations() {
+    schema.keeps(path, obligation.promise) or any _, declared in registry.consumers {
+      any one in declared { one.fails_at(schema, path) }
+    }
+  } by {
+    prove obligation.promise.serves(registry, path)
+  }
 }
 
 pub proof fn a_free_change_breaks_nobody(

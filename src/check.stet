@@ -49,6 +49,7 @@ pub fn Registry.check(self, proposed: Schema) -> Report {
     result.blames(path, consumer) == any one in @reads_of(consumer) { one.fails_at(proposed, path) }
   }
 
+  claim @needs() returns _ and are_faults_of(result.breaks, proposed, @needs())
   claim result.is_safe()
     == every path: FieldPath, consumer: Text { not result.blames(path, consumer) }
 
@@ -90,10 +91,25 @@ fn find_breaks(
       == (entry_at(needs, path, consumer) is some(promise) and not schema.keeps(path, promise))
   }
 
+  claim are_faults_of(result, schema, needs)
   claim every _, broken in result { not broken.is_empty() }
 
   var breaks = Map<FieldPath, Map<Text, List<Reason>>>()
   for path, readers in needs {
+    invariant every at: FieldPath, consumer: Text, fault: Fault {
+      has_fault(breaks, at, consumer, fault)
+        == (not _rest.has(at)
+          and entry_at(needs, at, consumer) is some(promise)
+          and schema.fails_by(at, promise, fault))
+    }
+
+    invariant every at: FieldPath, consumer: Text {
+      (entry_at(breaks, at, consumer) is not none)
+        == (not _rest.has(at)
+          and entry_at(needs, at, consumer) is some(promise)
+          and not schema.keeps(at, promise))
+    }
+
     broken = breaks_at(path, readers, schema)
     if not broken.is_empty() { breaks[path] = broken }
   }
@@ -111,6 +127,11 @@ fn breaks_at(
       == (readers.get(consumer) is some(promise) and not schema.keeps(path, promise))
   }
 
+  claim every consumer: Text, fault: Fault {
+    (result.get(consumer) is some(reasons) and any reason in reasons { reason.tells_of(fault) })
+      == (readers.get(consumer) is some(promise) and schema.fails_by(path, promise, fault))
+  }
+
   var broken = Map<Text, List<Reason>>()
   for consumer, promise in readers {
     reasons = schema.violations(path, promise)
@@ -123,6 +144,9 @@ fn breaks_at(
 // The ways in which this schema doesn't keep a promise, which is none if it does.
 pub fn Schema.violations(self, path: FieldPath, promise: Promise) -> List<Reason> {
   claim result.is_empty() == @keeps(path, promise)
+  claim every fault: Fault {
+    (any reason in result { reason.tells_of(fault) }) == @fails_by(path, promise, fault)
+  }
 
   slot = @slots.get(path) else {
     // If the record around the field isn't sent either, any fault is further out.

@@ -28,6 +28,14 @@ pub fn Registry.compare(self, current: Schema, proposed: Schema) -> Comparison {
       == proposed.differs(current, path, difference)
   }
 
+  claim every path: FieldPath, difference: Difference {
+    if line_for(result.changes, path, difference) is some(broken) {
+      is_ascending(broken) and every consumer: Text {
+        broken.has(consumer) == difference.explains_one_of(path, result.new_breaks, consumer)
+      }
+    }
+  }
+
   claim every path: FieldPath, consumer: Text, fault: Fault {
     is_break = has_fault(@check(proposed).breaks, path, consumer, fault)
     is_old = fault.is_old(@check(current).breaks, path, consumer, proposed.narrows(current, path))
@@ -50,6 +58,21 @@ pub fn Registry.compare(self, current: Schema, proposed: Schema) -> Comparison {
   after = @check(proposed)
   (new_breaks, already_broken) =
     divide_breaks(@consumers, current, proposed, before.breaks, after.breaks)
+  prove every path: FieldPath, consumer: Text, fault: Fault {
+    if has_fault(new_breaks, path, consumer, fault) { fault.can_be_new(path, current, proposed) }
+  } by {
+    a_new_fault_needs_a_change(
+      self,
+      @needs(),
+      before.breaks,
+      current,
+      proposed,
+      path,
+      consumer,
+      fault,
+    )
+  }
+
   changes = find_changes(current, proposed, new_breaks)
   var newly_affected = find_new_notices(before.notices, after.notices)
   add_dropped_names(edit newly_affected, @consumers, changes, after.breaks)

@@ -131,3 +131,124 @@ spec fn Reason.first_fault(self) -> Fault {
     :unknown_names(names) => :unknown_name(names.first() else "")
   }
 }
+
+// The schema fails to keep a promise in this way.
+pub spec fn Schema.fails_by(self, path: FieldPath, promise: Promise, fault: Fault) -> Bool {
+  slot = @slots.get(path)
+    else return fault is :missing and promise.is_required and @sends_record_around(path)
+
+  match (fault, slot.kind, promise.allowed) {
+    (:optional, _, _) => promise.is_required and slot.is_optional
+    (_, :values(sent), :values(known)) | (_, :variant(sent), :cases(known)) =>
+      fault is :unknown_name(name) and sent.has(name) and not known.has(name)
+    (:wrong_type(sent), _, _) =>
+      sent == slot.kind.type_name() and not promise.allowed.admits(slot.kind)
+    else => false
+  }
+}
+
+// The breaks are just the ways in which the schema fails to keep what each consumer needs.
+pub spec fn are_faults_of(
+  breaks: ByField<Reason>,
+  schema: Schema,
+  needs: Map<FieldPath, Map<Text, Promise>>,
+) -> Bool {
+  every path: FieldPath, consumer: Text, fault: Fault {
+    has_fault(breaks, path, consumer, fault)
+      == (entry_at(needs, path, consumer) is some(promise)
+        and schema.fails_by(path, promise, fault))
+  }
+}
+
+// The difference at `position` is the one that a fault at `path` is about, or else the added field
+// or gained case that the fault is at or inside.
+pub spec fn Difference.accounts_for(
+  self,
+  position: FieldPath,
+  path: FieldPath,
+  fault: Fault,
+) -> Bool {
+  match self {
+    :added => path.is_within(position)
+    :removed => path == position and fault is :missing
+    :made_optional => path == position and fault is :optional
+    :type_changed(_, _) => path == position and fault is :wrong_type(_) | :unknown_name(_)
+    :gains(name) =>
+      path.enters(position, name) or (path == position and fault == :unknown_name(name))
+    :made_required | :drops(_) => false
+  }
+}
+
+// One of the consumer's breaks is put down to this difference.
+pub spec fn Difference.explains_one_of(
+  self,
+  position: FieldPath,
+  breaks: ByField<Reason>,
+  consumer: Text,
+) -> Bool {
+  any path: FieldPath, fault: Fault {
+    has_fault(breaks, path, consumer, fault) and @accounts_for(position, path, fault)
+  }
+}
+
+spec fn can_all_be_new(breaks: ByField<Reason>, current: Schema, proposed: Schema) -> Bool {
+  every path: FieldPath, consumer: Text, fault: Fault {
+    if has_fault(breaks, path, consumer, fault) { fault.can_be_new(path, current, proposed) }
+  }
+}
+
+spec fn is_blamed(
+  broken: Map<(FieldPath, Difference), Set<Text>>,
+  position: FieldPath,
+  difference: Difference,
+  consumer: Text,
+) -> Bool {
+  broken.get((position, difference)) is some(consumers) and consumers.has(consumer)
+}
+
+// What the schemas have to be like for a fault to be new, whoever has it.
+spec fn Fault.can_be_new(self, path: FieldPath, current: Schema, proposed: Schema) -> Bool {
+  opaque
+
+  was = current.slots.get(path) else return leaves_by_an_addition(path, current, proposed)
+  now = proposed.slots.get(path)
+    else return self is :missing and proposed.differs(current, path, :removed)
+  is_same_type = was.kind.type_name() == now.kind.type_name()
+  match self {
+    :missing => false
+    :optional => now.differs(was, :made_optional)
+    :unknown_name(name) if is_same_type => now.differs(was, :gains(name))
+    :wrong_type(_) | :unknown_name(_) => not is_same_type and not proposed.narrows(current, path)
+  }
+}
+
+// Where the path leaves the current schema, it takes a step that both schemas' types there allow,
+// to a position that the proposed one has.
+spec fn leaves_by_an_addition(path: FieldPath, current: Schema, proposed: Schema) -> Bool {
+  every inner: FieldPath {
+    if path.is_within(inner)
+        and not current.slots.has(inner)
+        and current.slots.has(inner.parent()) {
+      has_place_in(current.slots, inner) and proposed.slots.has(inner)
+    }
+  }
+}
+
+// The path leaves this schema by a case of the variant at `position`, or by another step to there.
+spec fn Schema.is_left_by(
+  self,
+  path: FieldPath,
+  position: FieldPath,
+  difference: Difference,
+) -> Bool {
+  match difference {
+    :added => path.is_within(position)
+      and position.steps.last() is not some(:case(_))
+      and @slots.has(position.parent())
+      and not @slots.has(position)
+    :gains(name) => path.enters(position, name)
+      and @slots.has(position)
+      and not @slots.has(path.first_steps(position.steps.size + 1))
+    else => false
+  }
+}

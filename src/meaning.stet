@@ -120,6 +120,20 @@ pub spec fn has_place_in(slots: Map<FieldPath, Slot>, path: FieldPath) -> Bool {
   slots.get(path.parent()) is some(outer) and step.leads_into(outer.kind)
 }
 
+// Apart from a field, a position has a slot whenever the kind around it calls for one. A case only
+// has one then.
+pub spec fn agrees_with_outer_kind(slots: Map<FieldPath, Slot>, path: FieldPath) -> Bool {
+  opaque
+
+  step = path.steps.last() else return true
+  outer = slots.get(path.parent()) else return true
+  match (step, outer.kind) {
+    (:case(name), :variant(names)) => slots.has(path) == names.has(name)
+    (:item, :list) | (:entry, :map) => slots.has(path)
+    else => true
+  }
+}
+
 pub spec fn FieldPath.parent(self) -> FieldPath {
   FieldPath { steps: @steps[..max(@steps.size - 1, 0)] }
 }

@@ -77,6 +77,7 @@ pub data Slot { kind: Kind, is_optional: Bool }
 pub type Schema { pub readonly slots: Map<FieldPath, Slot> }
   claim @slots.has(FieldPath { steps: [] })
   claim every path, _ in @slots { has_place_in(@slots, path) }
+  claim every path: FieldPath { agrees_with_outer_kind(@slots, path) }
 
 // With a repeated field, it's unclear which one is sent. With no names, nothing can be sent at all,
 // and every consumer would seem to be safe.
@@ -127,6 +128,7 @@ pub fn Schema.new(shape: Shape) -> Schema fails InvalidSchema {
   }
 
   prove every path, _ in slots { has_place_in(slots, path) }
+  prove every path: FieldPath { agrees_with_outer_kind(slots, path) }
 
   Schema { slots }
 }

@@ -1,0 +1,106 @@
+// Why each new break has just one cause. Other proofs use these facts.
+
+part of fieldneeds
+
+proof fn a_new_fault_needs_a_change(
+  registry: Registry,
+  needs: Map<FieldPath, Map<Text, Promise>>,
+  before: ByField<Reason>,
+  current: Schema,
+  proposed: Schema,
+  path: FieldPath,
+  consumer: Text,
+  fault: Fault,
+) {
+  require every at: FieldPath { lists_need(needs, at, consumer, registry.reads_of(consumer)) }
+  require are_faults_of(before, current, needs)
+  require entry_at(needs, path, consumer) is some(promise)
+    and proposed.fails_by(path, promise, fault)
+  require not fault.is_old(before, path, consumer, proposed.narrows(current, path))
+
+  claim fault.can_be_new(path, current, proposed)
+
+  promise = entry_at(needs, path, consumer) else Promise {}
+  prove not current.fails_by(path, promise, fault) and not current.fails_by(path, promise, :missing)
+  declared = registry.reads_of(consumer)
+  if declared.first_where(one => one.visits(path)) is some(reading) {
+    // The consumer wasn't cut off, so each type on the way suited it.
+    prove every inner: FieldPath {
+      if path.is_within(inner) and inner.steps.size > 0 and current.slots.has(inner.parent()) {
+        has_place_in(current.slots, inner)
+      }
+    } by {
+      prove not is_stopped(before, inner.parent(), consumer)
+      a_wrong_turn_stops_a_consumer(declared, reading, needs, before, current, inner, consumer)
+    }
+  }
+
+  if current.slots.has(path) {
+    prove has_place_in(current.slots, path)
+    prove if fault is :missing { path.steps.last() is some(:field(_)) }
+  } else {
+    the_way_to_a_slot_is_open(proposed, path)
+    the_way_to_a_slot_is_open(proposed, path.parent())
+    prove if fault is :missing { path.steps.last() is some(:field(_)) }
+    prove leaves_by_an_addition(path, current, proposed)
+  }
+}
+
+proof fn a_wrong_turn_stops_a_consumer(
+  declared: [Read],
+  one: Read,
+  needs: Map<FieldPath, Map<Text, Promise>>,
+  breaks: ByField<Reason>,
+  schema: Schema,
+  inner: FieldPath,
+  consumer: Text,
+) {
+  require lists_need(needs, inner.parent(), consumer, declared)
+  require are_faults_of(breaks, schema, needs)
+  require declared.has(one), one.visits(inner), inner.steps.size > 0
+
+  claim if schema.slots.has(inner.parent()) and not has_place_in(schema.slots, inner) {
+    is_stopped(breaks, inner.parent(), consumer)
+  }
+
+  outer = inner.parent()
+  prove one.visits(outer) and one.path.steps.get(outer.steps.size) == inner.steps.last()
+  if schema.slots.get(outer) is some(slot) and not has_place_in(schema.slots, inner) {
+    promise = entry_at(needs, outer, consumer) else Promise {}
+    prove not promise.allowed.admits(slot.kind)
+
+    // It isn't just a matter of names, since the read refuses the very ones that are allowed.
+    if promise.allowed is :values(known) { prove promise.allowed.admits(:values(known)) }
+    if promise.allowed is :cases(known) { prove promise.allowed.admits(:variant(known)) }
+    prove has_fault(breaks, outer, consumer, :wrong_type(slot.kind.type_name()))
+  }
+}
+
+proof fn an_addition_is_where_a_path_leaves(path: FieldPath, current: Schema, proposed: Schema) {
+  claim if current.slots.has(path) or leaves_by_an_addition(path, current, proposed) {
+    every position: FieldPath {
+      (proposed.differs(current, position, :added) and path.is_within(position))
+        == (not current.slots.has(path) and current.is_left_by(path, position, :added))
+    }
+  }
+
+  claim if current.slots.has(path) or leaves_by_an_addition(path, current, proposed) {
+    every position: FieldPath, name: Text {
+      (proposed.differs(current, position, :gains(name)) and path.enters(position, name))
+        == (not current.slots.has(path) and current.is_left_by(path, position, :gains(name)))
+    }
+  }
+
+  the_way_to_a_slot_is_open(current, path)
+  prove every position: FieldPath { agrees_with_outer_kind(current.slots, position) }
+  prove every position: FieldPath, name: Text {
+    if path.enters(position, name) {
+      inner = path.first_steps(position.steps.size + 1)
+      inner.parent() == position
+        and path.is_within(inner)
+        and inner.steps.last() == :case(name)
+        and agrees_with_outer_kind(current.slots, inner)
+        and agrees_with_outer_kind(proposed.slots, inner)
+    }
+  }
+}
