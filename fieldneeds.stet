@@ -29,5 +29,6 @@ part laws/impacts
 part laws/notices
 part laws/records
 part laws/false_alarms
+part laws/comparisons
 part laws/lemmas
 part laws/causes

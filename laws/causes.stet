@@ -104,3 +104,60 @@ proof fn an_addition_is_where_a_path_leaves(path: FieldPath, current: Schema, pr
     }
   }
 }
+
+proof fn a_change_accounts_for(fault: Fault, path: FieldPath, current: Schema, proposed: Schema) {
+  require fault.can_be_new(path, current, proposed)
+
+  claim any position: FieldPath, cause: Difference {
+    cause.is_sole_cause(position, path, fault, current, proposed)
+  }
+
+  an_addition_is_where_a_path_leaves(path, current, proposed)
+  if current.slots.get(path) is some(was) {
+    cause: Difference = match (fault, proposed.slots.get(path)) {
+      (_, none) => :removed
+      (:optional, _) => :made_optional
+      (:unknown_name(name), some(now)) if now.differs(was, :gains(name)) => :gains(name)
+      (_, some(now)) => :type_changed(was.kind.type_name(), now.kind.type_name())
+    }
+
+    prove cause.is_sole_cause(path, path, fault, current, proposed)
+  } else {
+    inside = current.depth_reached(path)
+    prove every outer: FieldPath {
+      if path.is_within(outer) { current.slots.has(outer) == (outer.steps.size <= inside) }
+    } by {
+      the_way_to_a_slot_is_open(current, outer)
+      the_way_to_a_slot_is_open(current, path.first_steps(inside))
+    }
+
+    if path.steps[inside] is :case(name) {
+      prove current.is_left_by(path, path.first_steps(inside), :gains(name))
+      prove Difference.gains(name)
+        .is_sole_cause(path.first_steps(inside), path, fault, current, proposed)
+    } else {
+      prove current.is_left_by(path, path.first_steps(inside + 1), :added)
+      prove Difference.added.is_sole_cause(
+        path.first_steps(inside + 1),
+        path,
+        fault,
+        current,
+        proposed,
+      )
+    }
+  }
+}
+
+// How many of a path's steps stay inside this schema.
+spec fn Schema.depth_reached(self, path: FieldPath) -> Int {
+  decreases path.steps.size
+
+  claim 0 <= result <= path.steps.size and @slots.has(path.first_steps(result))
+  claim result == path.steps.size or not @slots.has(path.first_steps(result + 1))
+
+  if @slots.has(path) or path.steps.is_empty() {
+    path.steps.size
+  } else {
+    @depth_reached(path.parent())
+  }
+}

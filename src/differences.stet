@@ -193,7 +193,7 @@ fn Fault.cause(
   proposed: Schema,
 ) -> (FieldPath, Difference) {
   claim if @can_be_new(path, current, proposed) {
-    not result.1.narrows_a_type() and every position: FieldPath, difference: Difference {
+    every position: FieldPath, difference: Difference {
       (proposed.differs(current, position, difference)
           and difference.accounts_for(position, path, self))
         == (position == result.0 and difference == result.1)
