@@ -4,22 +4,88 @@ part of fieldneeds
 
 // The notices in `after` that aren't in `before`.
 fn find_new_notices(before: ByField<Notice>, after: ByField<Notice>) -> ByField<Notice> {
+  proved require every path: FieldPath, consumer: Text, name: Text {
+    not is_noted(before, path, consumer, :dropped_name(name))
+  }
+
+  claim every path: FieldPath, consumer: Text, loss: Loss {
+    is_noted(result, path, consumer, loss)
+      == (is_noted(after, path, consumer, loss) and not is_noted(before, path, consumer, loss))
+  }
+
   var new_notices: ByField<Notice> = Map()
   for path, affected in after {
+    invariant every at: FieldPath, name: Text, loss: Loss {
+      is_noted(new_notices, at, name, loss)
+        == (not _rest.has(at)
+          and is_noted(after, at, name, loss)
+          and not is_noted(before, at, name, loss))
+    }
+
+    spec done = new_notices
     for consumer, notices in affected {
-      earlier = before.get(path)?.get(consumer) else []
-      old_names = fallback_names(earlier)
-      for notice in notices {
-        part = notice.new_part(earlier, old_names) else continue
-        add_notice(edit new_notices, path, consumer, part)
+      invariant every at: FieldPath, name: Text, loss: Loss {
+        is_noted(new_notices, at, name, loss)
+          == (is_noted(done, at, name, loss)
+            or (at == path
+              and not _rest.has(name)
+              and is_noted(after, at, name, loss)
+              and not is_noted(before, at, name, loss)))
       }
+
+      earlier = before.get(path)?.get(consumer) else []
+      prove every loss: Loss {
+        tell_of(earlier, loss) == is_noted(before, path, consumer, loss)
+      }
+
+      add_new_parts(edit new_notices, path, consumer, notices, earlier)
     }
   }
 
   new_notices
 }
 
+fn add_new_parts(
+  edit new_notices: ByField<Notice>,
+  path: FieldPath,
+  consumer: Text,
+  notices: [Notice],
+  earlier: [Notice],
+) {
+  proved require every name: Text { not tell_of(earlier, :dropped_name(name)) }
+
+  claim every at: FieldPath, name: Text, loss: Loss {
+    is_noted(new_notices, at, name, loss)
+      == (is_noted(old new_notices, at, name, loss)
+        or (at == path
+          and name == consumer
+          and tell_of(notices, loss)
+          and not tell_of(earlier, loss)))
+  }
+
+  old_names = fallback_names(earlier)
+  for count, notice in notices {
+    invariant every at: FieldPath, name: Text, loss: Loss {
+      is_noted(new_notices, at, name, loss)
+        == (is_noted(old new_notices, at, name, loss)
+          or (at == path
+            and name == consumer
+            and tell_of(notices[..count], loss)
+            and not tell_of(earlier, loss)))
+    }
+
+    part = notice.new_part(earlier, old_names) else continue
+    add_notice(edit new_notices, path, consumer, part)
+  }
+}
+
+spec fn tell_of(notices: [Notice], loss: Loss) -> Bool {
+  any notice in notices { notice.tells_of(loss) }
+}
+
 fn fallback_names(notices: [Notice]) -> Set<Text> {
+  claim every name: Text { result.has(name) == tell_of(notices, :name(name)) }
+
   var found = Set<Text>()
   for notice in notices {
     if notice is :falls_back(names) { found.extend(names) }
@@ -30,6 +96,16 @@ fn fallback_names(notices: [Notice]) -> Set<Text> {
 
 // `old_names` has the fallback names of the `earlier` notices, which are taken one at a time.
 fn Notice.new_part(self, earlier: [Notice], old_names: Set<Text>) -> Notice? {
+  proved require every name: Text {
+    old_names.has(name) == tell_of(earlier, :name(name))
+      and not tell_of(earlier, :dropped_name(name))
+  }
+
+  claim every loss: Loss {
+    (result is some(part) and part.tells_of(loss))
+      == (@tells_of(loss) and not tell_of(earlier, loss))
+  }
+
   :falls_back(names) = self else return if earlier.has(self) { none } else { self }
   others = names.filter(name => not old_names.has(name))
   if others.is_empty() { none } else { :falls_back(others) }
@@ -41,12 +117,50 @@ fn add_dropped_names(
   changes: Map<FieldPath, Map<Difference, List<Text>>>,
   breaks: ByField<Reason>,
 ) {
+  claim every path: FieldPath, consumer: Text, loss: Loss {
+    is_noted(notices, path, consumer, loss)
+      == (is_noted(old notices, path, consumer, loss)
+        or (entry_at(breaks, path, consumer) is none
+          and misses(consumers.get(consumer) else [], changes, path, loss)))
+  }
+
   for consumer, declared in consumers {
-    for path, names in dropped_names(declared, changes) {
+    invariant every at: FieldPath, name: Text, loss: Loss {
+      is_noted(notices, at, name, loss)
+        == (is_noted(old notices, at, name, loss)
+          or (not _rest.has(name)
+            and entry_at(breaks, at, name) is none
+            and misses(consumers.get(name) else [], changes, at, loss)))
+    }
+
+    dropped = dropped_names(declared, changes)
+    spec before = notices
+    for path, names in dropped {
+      invariant every at: FieldPath, name: Text, loss: Loss {
+        is_noted(notices, at, name, loss)
+          == (is_noted(before, at, name, loss)
+            or (name == consumer
+              and not _rest.has(at)
+              and entry_at(breaks, at, name) is none
+              and misses(declared, changes, at, loss)))
+      }
+
       if breaks.get(path) is some(broken) and broken.has(consumer) { continue }
       add_notice(edit notices, path, consumer, :no_longer_gets(names.keys().sorted()))
     }
   }
+}
+
+spec fn misses(
+  declared: [Read],
+  changes: Map<FieldPath, Map<Difference, List<Text>>>,
+  path: FieldPath,
+  loss: Loss,
+) -> Bool {
+  loss is :dropped_name(name)
+    and name.size <= Size.max_items()  // A proof's text can be longer than any real name.
+    and line_for(changes, path, :drops(name)) is not none
+    and only_list(declared, path, name)
 }
 
 // The dropped names that a consumer lists at each position. A case that it reads, or reads inside,
@@ -55,9 +169,21 @@ fn dropped_names(
   declared: [Read],
   changes: Map<FieldPath, Map<Difference, List<Text>>>,
 ) -> Map<FieldPath, Set<Text>> {
+  claim every path: FieldPath, name: Text {
+    (result.get(path) is some(names) and names.has(name))
+      == misses(declared, changes, path, :dropped_name(name))
+  }
+
   entered = entered_cases(declared)
   var dropped = Map<FieldPath, Set<Text>>()
-  for one in declared {
+  for at, one in declared {
+    invariant every path: FieldPath, name: Text {
+      (dropped.get(path) is some(names) and names.has(name))
+        == (line_for(changes, path, :drops(name)) is not none
+          and not is_entered(entered, path, :name(name))
+          and any done in declared[..at] { done.path == path and done.understands.lists(name) })
+    }
+
     differences = changes.get(one.path) else continue
     var names = one.understands.names().filter(name => differences.has(:drops(name)))
     if entered.get(one.path) is some(cases) { names.retain(name => not cases.has(name)) }

@@ -45,6 +45,20 @@ pub fn Registry.compare(self, current: Schema, proposed: Schema) -> Comparison {
 
   claim result.is_safe() == is_faultless(result.new_breaks)
 
+  claim every path: FieldPath, consumer: Text, loss: Loss {
+    loss is :dropped_name(_)
+      or is_noted(result.newly_affected, path, consumer, loss)
+        == (is_noted(@check(proposed).notices, path, consumer, loss)
+          and not is_noted(@check(current).notices, path, consumer, loss))
+  }
+
+  claim every path: FieldPath, consumer: Text, name: Text {
+    is_noted(result.newly_affected, path, consumer, :dropped_name(name))
+      == (proposed.differs(current, path, :drops(name))
+        and only_list(@reads_of(consumer), path, name)
+        and not @check(proposed).blames(path, consumer))
+  }
+
   claim every path: FieldPath, consumer: Text {
     is_named(result.mended, path, consumer)
       == (@check(current).blames(path, consumer)
@@ -75,6 +89,16 @@ pub fn Registry.compare(self, current: Schema, proposed: Schema) -> Comparison {
 
   changes = find_changes(current, proposed, new_breaks)
   var newly_affected = find_new_notices(before.notices, after.notices)
+  prove every path: FieldPath, consumer: Text, name: Text {
+    not is_noted(newly_affected, path, consumer, :dropped_name(name))
+  }
+
+  prove every path: FieldPath, consumer: Text, name: Text {
+    misses(@consumers.get(consumer) else [], changes, path, :dropped_name(name))
+      == (proposed.differs(current, path, :drops(name))
+        and only_list(@reads_of(consumer), path, name))
+  }
+
   add_dropped_names(edit newly_affected, @consumers, changes, after.breaks)
   mended = find_mended(@consumers, before.breaks, after.breaks)
   Comparison { changes, new_breaks, newly_affected, already_broken, mended }

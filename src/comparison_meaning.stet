@@ -103,6 +103,17 @@ pub spec fn Fault.is_old(
     or (is_narrowed and self is :wrong_type(_) | :unknown_name(_))
 }
 
+// One of these reads lists the name at this position, and none reads it as a case.
+pub spec fn only_list(declared: [Read], path: FieldPath, name: Text) -> Bool {
+  (any one in declared { one.path == path and one.understands.lists(name) })
+    and every one in declared { not one.path.enters(path, name) }
+}
+
+pub spec fn Understands.lists(self, name: Text) -> Bool {
+  self is :values(names) | :values_or_other(names) | :cases(names) | :cases_or_other(names)
+    and names.has(name)
+}
+
 // A consumer only breaks at a position that it reads or passes through.
 spec fn are_all_read(breaks: ByField<Reason>, consumers: Map<Text, List<Read>>) -> Bool {
   every path: FieldPath, consumer: Text {
