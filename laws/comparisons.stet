@@ -142,6 +142,13 @@ pub proof fn each_new_break_has_one_cause(
       )
 
       a_change_accounts_for(fault, path, current, proposed)
+      prove every position: FieldPath, cause: Difference {
+        if cause.is_sole_cause(position, path, fault, current, proposed) {
+          line_for(comparison.changes, position, cause) is some(broken) and broken.has(consumer)
+        }
+      } by {
+        prove cause.explains_one_of(position, comparison.new_breaks, consumer)
+      }
     }
   }
 }

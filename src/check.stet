@@ -77,6 +77,8 @@ pub fn Registry.check(self, proposed: Schema) -> Report {
   proof needs_decide_who_withstands(self, needs)
   proof needs_decide_who_remains(self, needs)
   breaks = find_breaks(needs, proposed)
+  prove breaks.is_empty()
+    or entry_at(breaks, breaks.key_at(0), breaks.value_at(0).key_at(0)) is not none
   notices = find_notices(@consumers, proposed, breaks)
   free = find_free(needs, proposed)
   Report { breaks, notices, free, still_read_by: find_still_read(needs, free) }
