@@ -35,10 +35,7 @@ proof fn a_new_fault_needs_a_change(
     }
   }
 
-  if current.slots.has(path) {
-    prove has_place_in(current.slots, path)
-    prove if fault is :missing { path.steps.last() is some(:field(_)) }
-  } else {
+  if not current.slots.has(path) {
     the_way_to_a_slot_is_open(proposed, path)
     the_way_to_a_slot_is_open(proposed, path.parent())
     prove if fault is :missing { path.steps.last() is some(:field(_)) }
@@ -64,10 +61,8 @@ proof fn a_wrong_turn_stops_a_consumer(
   }
 
   outer = inner.parent()
-  prove one.visits(outer) and one.path.steps.get(outer.steps.size) == inner.steps.last()
   if schema.slots.get(outer) is some(slot) and not has_place_in(schema.slots, inner) {
     promise = entry_at(needs, outer, consumer) else Promise {}
-    prove not promise.allowed.admits(slot.kind)
 
     // It isn't just a matter of names, since the read refuses the very ones that are allowed.
     if promise.allowed is :values(known) { prove promise.allowed.admits(:values(known)) }

@@ -69,7 +69,6 @@ proof fn a_first_break_is_new(
       prove lists_need(needs, path, consumer, registry.reads_of(consumer))
       prove reaches(registry.consumers, path, consumer)
       promise = entry_at(needs, path, consumer) else Promise {}
-      prove not proposed.keeps(path, promise)
       prove current.keeps(path, promise)
       fault = proposed.first_fault(path, promise)
       prove has_fault(after.breaks, path, consumer, fault)

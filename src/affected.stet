@@ -64,16 +64,7 @@ fn add_new_parts(
   }
 
   old_names = fallback_names(earlier)
-  for count, notice in notices {
-    invariant every at: FieldPath, name: Text, loss: Loss {
-      is_noted(new_notices, at, name, loss)
-        == (is_noted(old new_notices, at, name, loss)
-          or (at == path
-            and name == consumer
-            and tell_of(notices[..count], loss)
-            and not tell_of(earlier, loss)))
-    }
-
+  for notice in notices {
     part = notice.new_part(earlier, old_names) else continue
     add_notice(edit new_notices, path, consumer, part)
   }

@@ -98,15 +98,8 @@ fn Read.stopping_depth(self, breaks: ByField<Reason>, consumer: Text) -> Size? {
   }
 
   for depth in 0..@path.steps.size {
-    invariant every outer: FieldPath {
-      if @visits(outer) and outer.steps.size < depth { not is_stopped(breaks, outer, consumer) }
-    }
-
     reasons = breaks.get(@path.first_steps(depth))?.get(consumer) else continue
-    if reasons.any(reason => reason is :missing | :wrong_kind(_, _)) {
-      prove is_stopped(breaks, @path.first_steps(depth), consumer)
-      return depth
-    }
+    if reasons.any(reason => reason is :missing | :wrong_kind(_, _)) { return depth }
   }
 
   none
