@@ -133,7 +133,7 @@ A consumer is *cut off* from everything inside a position where it breaks becaus
 Each new break has one cause: the change at its position that its reason is about, or else the added field or gained case that it's at or inside.
 
 ## What's proved
-The rules are stated in laws/ and on the public functions, in terms that src/meaning.stet and src/shape_meaning.stet define.
+The rules are stated in laws/ and on the public functions, in terms that src/meaning.stet, src/shape_meaning.stet and src/comparison_meaning.stet define.
 
 About the shape that the producer wrote, and the records that it allows:
 - `Schema(shape)` fails just when a name is repeated, or an enumeration or a variant is empty. Otherwise it has each of the shape's positions and no others, with the type, the names and the optionality that were written there. It can't panic, however deep the shape is.
@@ -141,6 +141,7 @@ About the shape that the producer wrote, and the records that it allows:
 
 About a report:
 - A consumer is in `breaks` at a path just when a read of its own conflicts with the schema there. `broken_consumers()` has each of them once, in order of name.
+- Its reasons are just the ways in which the schema falls short of what it needs there: never sent, left out, the wrong type, or each name with no fallback.
 - Where a consumer doesn't break, its notices tell of just what it would lose: a field that it reads or a case that it reads inside, if that's never sent, and each name, or open text, that goes to the fallback of an `_or_other` read.
 - A consumer is never said to fall back for a case that it reads, or reads inside.
 - Removing a field that nobody reads doesn't change who breaks, or where.
@@ -157,19 +158,28 @@ About obligations:
 - Each promise is exactly what the reads need together, and is owed to just the consumers that need the field to be there or to have some type. A schema keeps them all exactly when its report is safe.
 - Withdrawing a consumer adds no obligation, and makes none stricter.
 
+About a comparison:
+- A consumer that can read every record of the current shape, but not of the proposed one, has a new break, and a listed change names it.
+- The new and old breaks together are just those of the proposed schema judged alone, and none is both. They're divided by the three rules above, and the comparison is safe just when none is new.
+- If the only differences are required fields, narrowed types and dropped names, it's safe.
+- `changes` has each difference between the two schemas, and no others. Each new break has exactly one of them as its cause, and a change names just the consumers whose new breaks it causes, in order of name and once each.
+- `newly_affected` tells a consumer just what its notices under the proposed schema do and those under the current one didn't, and just the dropped names that it lists and doesn't read as a case, where it doesn't break.
+- `mended` has just the consumers that broke at a position, no longer do and aren't cut off from it, in order of name and once each.
+
 Each loop in the package ends, and none of its own indexes or sums can fail.
 
 ### Where the proofs stop
-- They start from a Read that has already been built, and end at the values that a call returns. So they cover neither the text of a path nor that of a report.
+- They start from a Read that has already been built, and end at the values that a call returns. So they cover neither the text of a path nor that of a report or a comparison.
 - A record is taken to have just the fields that its shape lists, and no nulls. So they say nothing of a field that the producer still sends but has left out of the shape.
+- Two types count as the same if they have the same TypeName. That each type has the right one is only tested.
 - A change is defined as a difference between two Schemas' slots. That editing a Shape makes that difference is only tested.
-- They're about one change at a time, and about calls that return. A call can run out of memory, and of the library code that the package calls, only what `Schema(shape)` uses is proved not to panic.
+- Those about the five kinds of change take one at a time. All are about calls that return. A call can run out of memory, and of the library code that the package calls, only what `Schema(shape)` uses is proved not to panic.
 
 ## What's only tested
 - Reading and printing paths, including which fields a `?` marks.
-- The reasons for a break, and that a record really fails at the very path that's reported. These, the notices, `impacts` and `free` are compared on random schemas with models that make records and try to read them.
-- That narrowing a schema, or adding a field that nobody reads, adds no break.
-- The order of slots, impacts and `owed_to`, that no impact or notice is repeated, and that no fallback notice is left with no names.
-- All wording, including what an InvalidSchema says, that a report's text doesn't depend on the order of the declarations, and that no name can put a control character or a line break in it.
-- Size: test/large.stet runs 20,000 fields against 200,000 reads, and a record that is nested 500 deep. Measured by hand, that takes under two seconds and 300 MB. Depth has no set limit, but memory grows with its square, to 3 GB for one path of 8,000 steps. So limit the length of a path that comes from someone you don't trust.
-- Speed: test/growth.stet checks that the time to build a Schema or ask about it grows in step with the number of fields, names, reads and consumers. A report can still be far larger than its input, since each break or notice has its own list of names.
+- What a break for a wrong type says that the consumer needs, and that a record really fails at the very path that's reported. Breaks, notices, `impacts`, `free` and each part of a comparison are compared on random schemas with models that make records and try to read them.
+- That narrowing a schema, or adding a field that nobody reads, adds no break to a report.
+- The order of slots, impacts and `owed_to`, that no impact, reason or notice is repeated, that none is left with no names, and which names share a notice.
+- All wording, including what an InvalidSchema says, that the text of a report or a comparison doesn't depend on the order of the declarations, and that no name can put a control character or a line break in it.
+- Size: test/large.stet runs 20,000 fields against 200,000 reads, and a record that is nested 500 deep. Measured by hand, that takes under four seconds and 300 MB, with its comparisons. Depth has no set limit, but memory grows with its square, to 3 GB for one path of 8,000 steps. So limit the length of a path that comes from someone you don't trust.
+- Speed: test/growth.stet checks that the time to build a Schema, ask about it or compare two grows in step with the number of fields, names, reads and consumers. A report can still be far larger than its input, since each break or notice has its own list of names. A comparison makes both schemas' reports, so it takes about twice as long as those two together, even if little of them is new.
