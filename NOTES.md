@@ -1,9 +1,9 @@
 # Notes
 
 ## Open questions
-Both are about a comparison, which follows the ticket's words for now.
-- When text is narrowed to an enumeration, a consumer that "would fall back for any text that it doesn't know" is newly affected by "would fall back for USD". It's a notice that it didn't have, though USD already went to its fallback. Should it be left out?
-- A consumer that broke inside a case that's now dropped, or inside a removed field that it can do without, is listed as mended, since it isn't cut off. It also gets a notice that it would never get that case or field. Is that a mend, or does it only hide the fault?
+Both are about the ending "any change inside it", which the ticket asks for on every field that's free to remove and has a position inside.
+- That clashes with rule 6 where a consumer can do without a field, but needs something of it when it's sent. With a read of `discount?.percent`, `discount` is free to remove, yet removing `percent` breaks the reader. Rule 6 is kept: such a field has no ending, and the lines inside it stay. Should it get a shorter form of its own?
+- Adding a field is taken to be a change inside its record. So a read of `debug?.port?` as an integer keeps the ending off `debug` even while `port` isn't sent, since adding it as text would break the reader. Should the ending speak only of the positions that are sent today?
 
 ## Rules that must always hold
 1. If a proposed schema allows a record that a consumer can't read, that consumer is reported, at the field that's at fault.
@@ -19,10 +19,15 @@ Both are about a comparison, which follows the ticket's words for now.
 11. A consumer that can read every record of the current schema, but not of the proposed one, has a new break, and a listed change names it.
 12. A comparison's new and old breaks together are just those of the proposed schema judged alone, and none is both.
 13. Requiring fields, narrowing types and dropping names never gives a new break.
+14. No position inside a field whose line ends in "any change inside it" has a free line of its own.
+15. That ending only shortens a report's text. `free` and `still_read_by` still have the positions inside the field.
+16. A consumer that was told that it would fall back for any unknown text is never newly said to fall back at that position.
 
 ## Other rules
 - `check` judges a schema by itself, so a consumer that was already broken is reported again. Only `compare` tells new breaks from old.
 - Until a case is sent, `add_variant` can be free at its variant, even if a consumer already reads inside that case.
+- A new case is a change to its variant, and not one inside it. So it's only free if the variant's line says "add variant", whatever that line's ending.
+- A need inside a field keeps the ending off its line, even if that consumer is already broken there. A read that takes the field itself for the wrong type doesn't, since it never gets inside.
 - What a consumer understands is a type, or the names in an enumeration or a variant. Ranges of numbers and formats of text can't be declared.
 - Null is the same as absent. So a consumer that tolerates absence is taken to tolerate null, and a null item in a list or a map can only be described as `:anything`.
 - Records, maps and variants are different kinds. Reading `labels.env?` from a map breaks, and so does reading `payment.amount` when every case has an amount.
@@ -39,6 +44,7 @@ Both are about a comparison, which follows the ticket's words for now.
 - The text of a report or a comparison is sorted, so it doesn't depend on the order of the declarations.
 - A break's words don't have the names in a wrong type. So a consumer that needs an integer and gets an enumeration has no new break when that gains a value. One wrong type in place of another is a new break, unless it's a narrowing.
 - Where a type changes to an enumeration or a variant, that change is the cause of a new break for a name. No names are gained or dropped there, so nobody "would no longer get" one.
-- A fallback name is old if any of the consumer's notices at that position had it. Each new notice keeps its own list of names, and two that are left with the same names are given once.
+- A fallback name is old if any of the consumer's notices at that position had it, or was for any unknown text. Each new notice keeps its own list of names, and two that are left with the same names are given once.
 - A consumer that broke at a position had no notice there. So once it's mended, any notice that it has there is new.
 - Mended has a line for each consumer at each position.
+- A consumer that broke inside a dropped case, or inside a removed field that it can do without, is listed as mended. Its notice tells of the loss.
