@@ -171,6 +171,23 @@ spec fn Difference.is_sole_cause(
     }
 }
 
+pub proof fn a_fallback_for_any_text_leaves_none_to_be_new(
+  registry: Registry,
+  current: Schema,
+  proposed: Schema,
+  path: FieldPath,
+  consumer: Text,
+  loss: Loss,
+) {
+  require loss is :name(_) | :unknown_text
+
+  claim if registry.compare(current, proposed) returns comparison {
+    if is_noted(registry.check(current).notices, path, consumer, :unknown_text) {
+      not is_noted(comparison.newly_affected, path, consumer, loss)
+    }
+  }
+}
+
 pub proof fn narrowing_gives_no_new_break(registry: Registry, current: Schema, proposed: Schema) {
   require every path: FieldPath, difference: Difference {
     if proposed.differs(current, path, difference) {

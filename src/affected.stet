@@ -2,7 +2,7 @@
 
 part of fieldneeds
 
-// The notices in `after` that aren't in `before`.
+// What the notices in `after` tell of, and those in `before` didn't cover.
 fn find_new_notices(before: ByField<Notice>, after: ByField<Notice>) -> ByField<Notice> {
   proved require every path: FieldPath, consumer: Text, name: Text {
     not is_noted(before, path, consumer, :dropped_name(name))
@@ -10,7 +10,7 @@ fn find_new_notices(before: ByField<Notice>, after: ByField<Notice>) -> ByField<
 
   claim every path: FieldPath, consumer: Text, loss: Loss {
     is_noted(result, path, consumer, loss)
-      == (is_noted(after, path, consumer, loss) and not is_noted(before, path, consumer, loss))
+      == (is_noted(after, path, consumer, loss) and not is_covered(before, path, consumer, loss))
   }
 
   var new_notices: ByField<Notice> = Map()
@@ -19,7 +19,7 @@ fn find_new_notices(before: ByField<Notice>, after: ByField<Notice>) -> ByField<
       is_noted(new_notices, at, name, loss)
         == (not _rest.has(at)
           and is_noted(after, at, name, loss)
-          and not is_noted(before, at, name, loss))
+          and not is_covered(before, at, name, loss))
     }
 
     spec done = new_notices
@@ -30,7 +30,7 @@ fn find_new_notices(before: ByField<Notice>, after: ByField<Notice>) -> ByField<
             or (at == path
               and not _rest.has(name)
               and is_noted(after, at, name, loss)
-              and not is_noted(before, at, name, loss)))
+              and not is_covered(before, at, name, loss)))
       }
 
       earlier = before.get(path)?.get(consumer) else []
@@ -60,7 +60,7 @@ fn add_new_parts(
         or (at == path
           and name == consumer
           and tell_of(notices, loss)
-          and not tell_of(earlier, loss)))
+          and not cover(earlier, loss)))
   }
 
   old_names = fallback_names(earlier)
@@ -72,6 +72,10 @@ fn add_new_parts(
 
 spec fn tell_of(notices: [Notice], loss: Loss) -> Bool {
   any notice in notices { notice.tells_of(loss) }
+}
+
+spec fn cover(notices: [Notice], loss: Loss) -> Bool {
+  tell_of(notices, loss) or (loss is :name(_) and tell_of(notices, :unknown_text))
 }
 
 fn fallback_names(notices: [Notice]) -> Set<Text> {
@@ -93,11 +97,12 @@ fn Notice.new_part(self, earlier: [Notice], old_names: Set<Text>) -> Notice? {
   }
 
   claim every loss: Loss {
-    (result is some(part) and part.tells_of(loss))
-      == (@tells_of(loss) and not tell_of(earlier, loss))
+    (result is some(part) and part.tells_of(loss)) == (@tells_of(loss) and not cover(earlier, loss))
   }
 
   :falls_back(names) = self else return if earlier.has(self) { none } else { self }
+  if earlier.has(:open_text) { return none }  // These names already went to the fallback, as text.
+
   others = names.filter(name => not old_names.has(name))
   if others.is_empty() { none } else { :falls_back(others) }
 }

@@ -49,7 +49,7 @@ pub fn Registry.compare(self, current: Schema, proposed: Schema) -> Comparison {
     loss is :dropped_name(_)
       or is_noted(result.newly_affected, path, consumer, loss)
         == (is_noted(@check(proposed).notices, path, consumer, loss)
-          and not is_noted(@check(current).notices, path, consumer, loss))
+          and not is_covered(@check(current).notices, path, consumer, loss))
   }
 
   claim every path: FieldPath, consumer: Text, name: Text {

@@ -103,6 +103,17 @@ pub spec fn Fault.is_old(
     or (is_narrowed and self is :wrong_type(_) | :unknown_name(_))
 }
 
+// The consumer was told of this loss. A notice for any unknown text covers each name.
+pub spec fn is_covered(
+  notices: ByField<Notice>,
+  path: FieldPath,
+  consumer: Text,
+  loss: Loss,
+) -> Bool {
+  is_noted(notices, path, consumer, loss)
+    or (loss is :name(_) and is_noted(notices, path, consumer, :unknown_text))
+}
+
 // One of these reads lists the name at this position, and none reads it as a case.
 pub spec fn only_list(declared: [Read], path: FieldPath, name: Text) -> Bool {
   (any one in declared { one.path == path and one.understands.lists(name) })

@@ -185,10 +185,15 @@ fn only_lists(team: Team, steps: [Step], name: Text) -> Bool {
 
 pub fn expected_newly_affected(given: Proposal) -> Findings<Notice> {
   before = expected_notices(given.teams, given.current)
+  differences = expected_differences(given.current, given.proposed)
   var affected: Findings<Notice> = Map()
   for path, told in expected_notices(given.teams, given.proposed) {
     for team, notices in told {
       earlier = findings_at(before, path.steps, team)
+      if earlier.has(:open_text) and differences.has((path, :type_changed(:text, :enumeration))) {
+        continue
+      }
+
       for notice in notices {
         var part = notice
         if notice is :falls_back(names) {
@@ -204,7 +209,7 @@ pub fn expected_newly_affected(given: Proposal) -> Findings<Notice> {
   }
 
   broken = failures(given.teams, given.proposed)
-  for path, lines in expected_differences(given.current, given.proposed).group_by(line => line.0) {
+  for path, lines in differences.group_by(line => line.0) {
     for team in given.teams {
       names = lines.filter_map(line => match line.1 {
         :drops(name) if only_lists(team, path.steps, name) => some(name)

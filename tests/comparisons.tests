@@ -218,3 +218,55 @@ test "a long-broken consumer doesn't make a release unsafe" {
     Mended: none
     """
 }
+
+test "text that becomes an enumeration sends nothing new to a fallback" {
+  var registry = Registry()
+  registry.declare("billing", [reads("currency", :values_or_other(["EUR"]))])
+  open = [required("currency", :text)]
+  closed = [required("currency", :values(["EUR", "USD"]))]
+  comparison = compared(registry, open, closed)
+  expect comparison.is_safe()
+  expect "{comparison}" == """
+    Changes:
+      currency: type changed from text to an enumeration
+    New breaks: none
+    Newly affected: none
+    Already broken: none
+    Mended: none
+    """
+
+  expect "{registry.check(Schema(:record(closed)))}".contains(
+    "Affected, but not broken:\n  currency: billing would fall back for USD\n"
+  )
+  expect "{compared(registry, closed, open)}" == """
+    Changes:
+      currency: type changed from an enumeration to text
+    New breaks: none
+    Newly affected:
+      currency: billing would fall back for any text that it doesn't know
+    Already broken: none
+    Mended: none
+    """
+}
+
+test "a consumer that broke inside a dropped case is mended, and told of the loss" {
+  var registry = Registry()
+  registry.declare("ledger", [reads("payment:bank.iban", :text)])
+  comparison = compared(
+    registry,
+    [required("payment", :variant([case("card"), case("bank", [optional("iban", :text)])]))],
+    [required("payment", :variant([case("card")]))],
+  )
+
+  expect comparison.is_safe()
+  expect "{comparison}" == """
+    Changes:
+      payment: drops bank
+    New breaks: none
+    Newly affected:
+      payment:bank: ledger reads it, but would never get it
+    Already broken: none
+    Mended:
+      payment:bank.iban: ledger
+    """
+}

@@ -19,11 +19,16 @@ test "notices that are left with the same new names are given once" {
   expect told(declared, :values(["a", "b"]), :values(["a", "b", "c"])) == [:falls_back(["c"])]
 }
 
-test "a fallback for names is a different notice from one for any text" {
+test "a fallback for any text covers each name, and not the other way around" {
   declared = [reads(".", :values_or_other(["a"]))]
   expect told(declared, :text, :text) == []
-  expect told(declared, :text, :values(["a", "b"])) == [:falls_back(["b"])]
+  expect told(declared, :text, :values(["a", "b"])) == []
   expect told(declared, :values(["a", "b"]), :text) == [:open_text]
+}
+
+test "a consumer that broke on the text had no notice, so its fallback is new" {
+  declared = [reads(".", :values_or_other(["a"])), reads(".", :values(["a", "b"]))]
+  expect told(declared, :text, :values(["a", "b"])) == [:falls_back(["b"])]
 }
 
 test "the dropped names from all of a consumer's lists make one notice" {
