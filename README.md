@@ -110,11 +110,12 @@ Describe a field that may be null as `optional`. Each case's fields are its own,
 | `registry.impacts(schema)` | Lists each change that could be made to the schema, with the consumers that it `breaks`. A removal also has `still_read_by`: those that read the field, or anything inside it, and can do without it, in order of name. |
 | `schema.violations(path, promise)` | Says how a schema fails to keep one promise. |
 
-A Report prints as above, and has `is_safe()`, `broken_consumers()` and four maps by path:
+A Report prints as above, and has `is_safe()`, `broken_consumers()`, four maps by path and a set of paths:
 - `breaks` has the consumers that break there, and why.
 - `notices` has those that cope, but never get a field that they read or a case that they read inside, or would use their fallback. A case that a consumer reads, or reads inside, never goes to its fallback. Look here for a rename that would silently lose data. A value or a case that a consumer only lists can be dropped with no notice here, but a comparison gives one.
 - `free` has the changes that break nobody, out of `remove`, `make_optional`, `change_type`, `allow_fractions` and `add_variant`. That includes removing a field whose readers can all do without it.
 - `still_read_by` names those readers, in order of name, for each field that's free to remove and has any. They would silently lose the field. Reading anything inside it counts, but reading a record around it as `:anything` doesn't.
+- `free_inside` has each field that's free to remove and has a position inside it, unless a consumer needs something inside it.
 
 Narrowing never breaks anyone, so it isn't listed: requiring a field, or dropping a value or a case. A new field is safe under any name that nobody reads yet, and so is a new case where `add_variant` is free. If someone already reads that name, `check` the schema that has it.
 

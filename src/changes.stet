@@ -180,6 +180,36 @@ fn find_still_read(
   still_read
 }
 
+fn find_free_inside(
+  needs: Map<FieldPath, Map<Text, Promise>>,
+  schema: Schema,
+  free: Map<FieldPath, List<Change>>,
+) -> Set<FieldPath> {
+  needed_inside = find_needed_inside(needs, schema)
+  var fields = Set<FieldPath>()
+  for path, _ in schema.slots {
+    outer = path.outer() else continue
+    if free.get(outer) is some(changes) and changes.has(:remove) and not needed_inside.has(outer) {
+      fields.add(outer)
+    }
+  }
+
+  fields
+}
+
+// The positions where somebody needs something of a part that's sent, or of a field that could be
+// added. One step is far enough to look, since a read that goes deeper needs that part's type.
+fn find_needed_inside(needs: Map<FieldPath, Map<Text, Promise>>, schema: Schema) -> Set<FieldPath> {
+  var found = Set<FieldPath>()
+  for path, readers in needs {
+    outer = path.outer() else continue
+    if readers.all((_, promise) => promise.is_empty()) { continue }
+    if schema.slots.has(path) or schema.has_record_around(path) { found.add(outer) }
+  }
+
+  found
+}
+
 spec fn is_free(
   needs: Map<FieldPath, Map<Text, Promise>>,
   schema: Schema,

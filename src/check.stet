@@ -20,6 +20,8 @@ pub data Report {
   // For each field that's free to remove, the consumers that would go without it, in order of name,
   // if there are any.
   still_read_by: Map<FieldPath, List<Text>> = Map(),
+  // The fields that are free to remove and have positions inside, where any change is free too.
+  free_inside: Set<FieldPath> = Set(),
 }
 
 pub fn Report.is_safe(self) -> Bool { @breaks.is_empty() }
@@ -81,7 +83,9 @@ pub fn Registry.check(self, proposed: Schema) -> Report {
     or entry_at(breaks, breaks.key_at(0), breaks.value_at(0).key_at(0)) is not none
   notices = find_notices(@consumers, proposed, breaks)
   free = find_free(needs, proposed)
-  Report { breaks, notices, free, still_read_by: find_still_read(needs, free) }
+  still_read_by = find_still_read(needs, free)
+  free_inside = find_free_inside(needs, proposed, free)
+  Report { breaks, notices, free, still_read_by, free_inside }
 }
 
 fn find_breaks(

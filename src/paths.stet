@@ -37,6 +37,11 @@ fn FieldPath.first_steps(self, count: Size) -> FieldPath {
   FieldPath { steps: @steps[..count] }
 }
 
+// The position that's one step further out. The whole record has none.
+fn FieldPath.outer(self) -> FieldPath? {
+  if @steps.is_empty() { none } else { @first_steps(@steps.size - 1) }
+}
+
 FieldPath is Shown {
   fn text(self) -> Text {
     if @steps.is_empty() { return "." }

@@ -1,9 +1,9 @@
-import fieldneeds { Case, Change, FieldPath, Impact, Registry, Schema, Shape, Step }
+import fieldneeds { Case, Change, FieldPath, Impact, Registry, Schema, Shape, Step, optional }
 import random
 import ./findings { expected_notices }
 import ./model { Team, failures, registry_of }
 import ./orders { consumers, current }
-import ./worlds { positions, random_shape, random_world }
+import ./worlds { alphabet, parts, positions, random_shape, random_world }
 
 test "the report lists all that's free to change" {
   expect consumers().check(current()).free.map((path, changes) => ("{path}", changes)) == [
@@ -174,4 +174,56 @@ test "a removal names just the consumers that would go without the field" {
   // Both sorts of removal have to come up for this test to show much.
   expect seen.any(impact => impact.still_read_by.size > 1 and impact.breaks.is_empty())
   expect seen.any(impact => impact.still_read_by.size > 1 and not impact.breaks.is_empty())
+}
+
+fn shape_at(shape: Shape, steps: [Step]) -> Shape {
+  [step, ..] = steps else return shape
+  (_, inner) = parts(shape).first_where(part => part.0 == step) else panic("no such position")
+  shape_at(inner, steps[1..])
+}
+
+// The worst that each change inside a shape can make of it, and the same for each new field.
+fn changed_inside(shape: Shape) -> List<Shape> {
+  var shapes = makeable_changes(shape)
+    .filter(((path, _)) => not path.steps.is_empty())
+    .filter_map(((path, change)) => changed(shape, path.steps, change, :anything))
+
+  for steps in positions(shape) {
+    :record(fields) = shape_at(shape, steps) else continue
+    for name in alphabet.filter(name => fields.all(field => field.name != name)) {
+      wider: Shape = :record(fields + [optional(name, :anything)])
+      shapes.push(changed(shape, steps, :change_type, wider) else panic("any type can change"))
+    }
+  }
+
+  shapes
+}
+
+test "a removable field is free inside just when no real change inside it breaks anyone" {
+  var rng = random.new(7), free_count = 0, needed_count = 0
+  for _ in 0..2000 {
+    world = random_world(edit rng)
+    already_failing = failing(world.teams, world.shape)
+    teams = world.teams.filter(team => not already_failing.has(team.name))
+
+    var expected = Set<FieldPath>()
+    for steps in positions(world.shape) {
+      removed = changed(world.shape, steps, :remove, :anything) else continue
+      field = shape_at(world.shape, steps)
+      if parts(field).is_empty() or not failing(teams, removed).is_empty() { continue }
+
+      is_harmless = changed_inside(field).all(inner => {
+        after = changed(world.shape, steps, :change_type, inner) else panic("any type can change")
+        failing(teams, after).is_empty()
+      })
+
+      if is_harmless { expected.add(FieldPath { steps }) } else { needed_count += 1 }
+    }
+
+    expect registry_of(teams).check(Schema(world.shape)).free_inside == expected
+    free_count += expected.size
+  }
+
+  // Both answers have to be common for this test to show much.
+  expect free_count > 100 and needed_count > 100
 }

@@ -3,7 +3,7 @@ import fieldneeds { Case, Field, Shape, Step, Understands }
 import random { Rng }
 import ./model { Access, Team }
 
-const alphabet: List<Text> = ["a", "b", "c"]
+pub const alphabet: List<Text> = ["a", "b", "c"]
 
 pub data World { shape: Shape, teams: List<Team> }
 
