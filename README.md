@@ -18,6 +18,7 @@ fn main() {
     required("id", :text),
     required("payment", :variant([case("card", [required("last4", :text)]), case("cash")])),
     optional("coupon", :text),
+    required("client", :record([required("ip", :text), optional("agent", :text)])),
   ]))
 
   Console.print("{registry.check(proposed)}")
@@ -29,6 +30,7 @@ Breaks:
 Affected, but not broken:
   note: fraud reads it, but would never get it
 Free to change:
+  client: remove, make optional, change type, any change inside it
   coupon: remove (still read by mailer)
   payment:cash: change type
 ```
@@ -115,7 +117,7 @@ A Report prints as above, and has `is_safe()`, `broken_consumers()`, four maps b
 - `notices` has those that cope, but never get a field that they read or a case that they read inside, or would use their fallback. A case that a consumer reads, or reads inside, never goes to its fallback. Look here for a rename that would silently lose data. A value or a case that a consumer only lists can be dropped with no notice here, but a comparison gives one.
 - `free` has the changes that break nobody, out of `remove`, `make_optional`, `change_type`, `allow_fractions` and `add_variant`. That includes removing a field whose readers can all do without it.
 - `still_read_by` names those readers, in order of name, for each field that's free to remove and has any. They would silently lose the field. Reading anything inside it counts, but reading a record around it as `:anything` doesn't.
-- `free_inside` has each field that's free to remove and has a position inside it, unless a consumer needs something inside it.
+- `free_inside` has each field that's free to remove and has a position inside it, unless a consumer needs something inside it. Its line ends in "any change inside it", and the positions inside it get no lines, though `free` and `still_read_by` have them. With a read of `discount?.percent` as an integer, `discount` is free to remove, but changing `percent` would break the reader. So that line has no such ending, and those inside it are printed.
 
 Narrowing never breaks anyone, so it isn't listed: requiring a field, or dropping a value or a case. A new field is safe under any name that nobody reads yet, and so is a new case where `add_variant` is free. If someone already reads that name, `check` the schema that has it.
 

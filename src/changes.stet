@@ -204,10 +204,14 @@ fn find_needed_inside(needs: Map<FieldPath, Map<Text, Promise>>, schema: Schema)
   for path, readers in needs {
     outer = path.outer() else continue
     if readers.all((_, promise) => promise.is_empty()) { continue }
-    if schema.slots.has(path) or schema.has_record_around(path) { found.add(outer) }
+    if schema.slots.has(path) or schema.can_add_field(path) { found.add(outer) }
   }
 
   found
+}
+
+fn Schema.can_add_field(self, path: FieldPath) -> Bool {
+  path.steps.last() is some(:field(_)) and @has_record_around(path)
 }
 
 spec fn is_free(

@@ -42,6 +42,14 @@ fn FieldPath.outer(self) -> FieldPath? {
   if @steps.is_empty() { none } else { @first_steps(@steps.size - 1) }
 }
 
+// The nearest field that this position is inside.
+fn FieldPath.field_around(self) -> FieldPath? {
+  if @steps.is_empty() { return none }
+
+  at = try @steps[..@steps.size - 1].find_last_where(step => step is :field(_))
+  @first_steps(at + 1)
+}
+
 FieldPath is Shown {
   fn text(self) -> Text {
     if @steps.is_empty() { return "." }

@@ -98,13 +98,23 @@ Difference is Shown {
 // The lines are sorted, so the text doesn't depend on the order in which consumers were declared.
 Report is Shown {
   fn text(self) -> Text {
-    free = @free.map((path, changes) => @free_line(path, changes))
+    var free = List<Text>()
+    for path, changes in @free {
+      if not @is_summed_up(path) { free.push(@free_line(path, changes)) }
+    }
+
     [
       section("Breaks", consumer_lines(@breaks)),
       section("Affected, but not broken", consumer_lines(@notices)),
       section("Free to change", free),
     ].join("\n")
   }
+}
+
+// Whether the line for a field around this position speaks for it. The nearest field is enough to
+// ask, since any field between it and one in `free_inside` is there too.
+fn Report.is_summed_up(self, path: FieldPath) -> Bool {
+  path.field_around() is some(field) and @free_inside.has(field)
 }
 
 fn Report.free_line(self, path: FieldPath, changes: [Change]) -> Text {
@@ -116,7 +126,8 @@ fn Report.free_line(self, path: FieldPath, changes: [Change]) -> Text {
     }
   })
 
-  "{path}: {described.join(", ")}"
+  ending = if @free_inside.has(path) { ", any change inside it" } else { "" }
+  "{path}: {described.join(", ")}{ending}"
 }
 
 Comparison is Shown {

@@ -2,7 +2,7 @@
 import fieldneeds { FieldPath, Registry, Schema, optional, reads, required }
 
 // What the report prints under its last heading.
-fn free_lines(registry: Registry, schema: Schema) -> List<Text> {
+pub fn free_lines(registry: Registry, schema: Schema) -> List<Text> {
   text = "{registry.check(schema)}"
   listing = text.cut_text("Free to change:\n").1 else return []
   listing.lines().map(line => "{line.trim()}")

@@ -1,0 +1,161 @@
+// One line for a field that can go altogether, in place of one for each position inside it.
+import fieldneeds { Field, FieldPath, Read, Registry, Schema, case, optional, reads, required }
+import random
+import ./model { registry_of }
+import ./removals { free_lines }
+import ./worlds { random_world }
+
+fn only(consumer: Str, declared: List<Read>) -> Registry {
+  var registry = Registry()
+  registry.declare(consumer, declared)
+  registry
+}
+
+fn record(fields: [Field]) -> Schema { Schema(:record(fields)) }
+
+test "an unread record has one line, and the report's values still have its parts" {
+  registry = only("billing", [reads("id", :text)])
+  screen = required("screen", :record([required("width", :integer)]))
+  client = required("client", :record([required("ip", :text), screen]))
+  schema = record([required("id", :text), client])
+  expect free_lines(registry, schema)
+    == ["client: remove, make optional, change type, any change inside it"]
+
+  expect registry.check(schema).free.map((path, changes) => ("{path}", changes)) == [
+    ("client", [:remove, :make_optional, :change_type]),
+    ("client.ip", [:remove, :make_optional, :change_type]),
+    ("client.screen", [:remove, :make_optional, :change_type]),
+    ("client.screen.width", [:remove, :make_optional, :change_type, :allow_fractions]),
+  ]
+}
+
+test "an unread record inside one that's read has one line" {
+  address = required("address", :record([required("city", :text), optional("line2", :text)]))
+  fields = [required("id", :text), required("email", :text), address]
+  registry = only("mailer", [reads("customer.email", :text)])
+  expect free_lines(registry, record([required("customer", :record(fields))])) == [
+    "customer.address: remove, make optional, change type, any change inside it",
+    "customer.id: remove, make optional, change type",
+  ]
+}
+
+test "a list, a map and a variant have positions inside, unlike an enumeration or an empty record" {
+  schema = record([
+    required("tags", :list(:text)),
+    optional("labels", :map(:integer)),
+    required("payment", :variant([case("cash"), case("card", [required("last4", :text)])])),
+    required("extra", :record([])),
+    required("status", :values(["new", "paid"])),
+  ])
+
+  expect free_lines(Registry(), schema) == [
+    ".: change type",
+    "extra: remove, make optional, change type",
+    "labels: remove, change type, any change inside it",
+    "payment: remove, make optional, change type, add variant, any change inside it",
+    "status: remove, make optional, change type, add variant",
+    "tags: remove, make optional, change type, any change inside it",
+  ]
+}
+
+test "a field that's read as anything takes the ending only if it's free to remove" {
+  registry = only("audit", [reads("debug?", :anything), reads("raw", :anything)])
+  schema = record([
+    optional("debug", :record([required("host", :text)])),
+    required("raw", :record([required("body", :text)])),
+  ])
+
+  expect free_lines(registry, schema) == [
+    "debug: remove (still read by audit), change type, any change inside it",
+    "raw.body: remove, make optional, change type",
+    "raw: change type",
+  ]
+}
+
+test "a case never takes the ending, and a field inside it does" {
+  payment = required("payment", :variant([
+    case("card", [required("last4", :text)]),
+    case("bank", [required("account", :record([required("iban", :text)]))]),
+  ]))
+
+  expect free_lines(only("fraud", [reads("payment:card.last4", :text)]), record([payment])) == [
+    "payment: add variant",
+    "payment:bank.account: remove, make optional, change type, any change inside it",
+    "payment:bank: change type",
+  ]
+}
+
+test "a name that only begins like a field's isn't inside it" {
+  schema = record([
+    required("id", :text),
+    required("tax", :record([required("cents", :integer)])),
+    required("tax_id", :text),
+    required("tax.rate", :number),
+  ])
+
+  expect free_lines(only("billing", [reads("id", :text)]), schema) == [
+    `"tax.rate": remove, make optional, change type`,
+    "tax: remove, make optional, change type, any change inside it",
+    "tax_id: remove, make optional, change type",
+  ]
+}
+
+test "a field has no ending if a change inside it would break a reader" {
+  registry = only("billing", [reads("discount?.percent", :integer)])
+  percent = required("percent", :integer)
+  expect free_lines(registry, record([optional("discount", :record([percent]))]))
+    == ["discount: remove (still read by billing)"]
+
+  source = required("source", :record([required("code", :text)]))
+  expect free_lines(registry, record([optional("discount", :record([percent, source]))])) == [
+    "discount.source: remove, make optional, change type, any change inside it",
+    "discount: remove (still read by billing)",
+  ]
+}
+
+fn debug() -> Schema {
+  record([optional("debug", :record([required("host", :text)]))])
+}
+
+test "nor has it if a field that could be added to it would" {
+  expect free_lines(only("audit", [reads("debug?.port?", :integer)]), debug())
+    == ["debug.host: remove, make optional, change type", "debug: remove (still read by audit)"]
+}
+
+test "a read that needs nothing inside a field, or never gets inside, leaves it the ending" {
+  one = each(reads("debug?.host?", :anything), reads("debug?[]", :text))
+  expect free_lines(only("audit", [one]), debug())
+    == ["debug: remove (still read by audit), any change inside it"]
+}
+
+test "a new case is a change to the variant, and not one inside it" {
+  registry = only("billing", [reads("payment?", :cases(["card"]))])
+  expect free_lines(registry, record([optional("payment", :variant([case("card")]))]))
+    == ["payment: remove (still read by billing), any change inside it"]
+}
+
+fn is_inside(path: FieldPath, outer: FieldPath) -> Bool {
+  path != outer and path.steps.first_items(outer.steps.size) == outer.steps
+}
+
+test "a free position has a line just when it's inside no field that has the ending" {
+  var rng = random.new(8), left_out_count = 0
+  for _ in 0..3000 {
+    world = random_world(edit rng)
+    (registry, schema) = (registry_of(world.teams), Schema(world.shape))
+    report = registry.check(schema)
+    lines = free_lines(registry, schema)
+    printed = lines.map(line => FieldPath(line.cut_text(": ").0))
+    ended = lines
+      .filter(line => line.ends_with(", any change inside it"))
+      .map(line => FieldPath(line.cut_text(": ").0))
+
+    expected = report.free.keys().filter(path => not ended.any(field => is_inside(path, field)))
+    expect lines.is_sorted() and printed.size == expected.size
+    expect Set.of(printed) == Set.of(expected)
+    expect Set.of(ended) == Set.of(printed.filter(path => report.free_inside.has(path)))
+    left_out_count += report.free.size - printed.size
+  }
+
+  expect left_out_count > 1000  // Lines have to be left out for this test to show much.
+}
