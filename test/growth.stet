@@ -10,10 +10,11 @@ const times_larger = 64
 const allowed_slowdown = 8
 
 // What the producer has many of, and how one read lists them all. The reads can do without
-// `spare_fields`, and all share the `one_spare_field`.
+// `spare_fields` and `spare_records`, and all share the `one_spare_field`.
 type Subject =
   | fields
   | spare_fields
+  | spare_records
   | one_spare_field
   | values
   | values_or_other
@@ -46,18 +47,19 @@ fn world(subject: Subject, readers: Readers, order: Order, size: Size) -> World 
   names = List.filled_by(size, at => "name{at}")
   shape: Shape = match subject {
     :fields | :spare_fields | :one_spare_field => :record(names.map(name => required(name, :text)))
+    :spare_records => :record(names.map(name => required(name, :record([required("id", :text)]))))
     :values | :values_or_other => :values(names)
     :cases | :cases_or_other => :variant(names.map(name => case(name, [required("id", :text)])))
   }
 
   bare: Shape = match subject {
-    :fields | :spare_fields | :one_spare_field => :record([])
+    :fields | :spare_fields | :spare_records | :one_spare_field => :record([])
     :values | :values_or_other => :values(["other"])
     :cases | :cases_or_other => :variant([case("other")])
   }
 
   listing: Understands = match subject {
-    :fields | :spare_fields | :one_spare_field => :anything
+    :fields | :spare_fields | :spare_records | :one_spare_field => :anything
     :values => :values(names)
     :values_or_other => :values_or_other(names)
     :cases => :cases(names)
@@ -67,6 +69,7 @@ fn world(subject: Subject, readers: Readers, order: Order, size: Size) -> World 
   var declared: List<Read> = names.map(name => match subject {
     :fields => reads(name, :integer)  // These all break, so the report is long too.
     :spare_fields => reads("{name}?", :text)
+    :spare_records => reads("{name}?", :anything)  // Each has one line, for all that's in it.
     :one_spare_field => reads("name0?", :text)
     :values | :values_or_other => reads(".", :text)
     :cases | :cases_or_other => reads(":{name}.id", :text)

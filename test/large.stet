@@ -42,6 +42,9 @@ fn try_wide() {
     "impacts",
   )
 
+  unread = "{Registry().check(proposed)}"
+  confirm(unread.lines().size == 3 + 2 + group_count, "one line for each unread group")
+
   comparison = registry.compare(wide_schema(0, codes), proposed)
   confirm(comparison.changes.size == 2 * group_count + 1, "changes")
   confirm(comparison.new_breaks == report.breaks, "new breaks")
@@ -56,6 +59,22 @@ fn try_deep() {
   var registry = Registry()
   registry.declare("deep", [reads(written, :integer)])
   confirm(registry.check(Schema(shape)).breaks.keys() == [FieldPath(written)], "the deep field")
+}
+
+// There's an unread list at every depth, beside the field that's read.
+fn try_deep_text() {
+  var shape: Shape = :number
+  for _ in 0..depth {
+    shape = :record([required("a", shape), required("b", :list(:text))])
+  }
+
+  var registry = Registry()
+  schema = Schema(shape)
+  confirm("{registry.check(schema)}".count("any change inside it") == 2, "the outermost lines")
+
+  registry.declare("deep", [reads("a" + ".a".repeat(depth - 1), :number)])
+  text = "{registry.check(schema)}"
+  confirm(text.count("any change inside it") == depth and not text.contains("[]"), "deep lines")
 }
 
 // The consumer breaks at every depth of one added field.
@@ -75,5 +94,6 @@ fn try_deep_comparison() {
 fn main() {
   try_wide()
   try_deep()
+  try_deep_text()
   try_deep_comparison()
 }
