@@ -157,6 +157,11 @@ About the five kinds of change:
 - `free` has just the changes for which `impacts` names nobody, and making one adds no break, with the same exception for `add_variant`.
 - A removal's `still_read_by` has just the consumers that would get a notice that they never get that field, once it was removed. They're in order of name, once each, and none is a consumer that it breaks. A report has these names for its free removals, and for nothing else.
 
+About "any change inside it":
+- `free_inside` has just the fields that are free to remove and have a position inside, where no consumer needs one of their own fields, items, values or cases to be there or to have some type. That counts a field that could be added, and not a case that isn't sent.
+- No change inside such a field adds a break, and nor do several at once. That includes adding a field. A new case of the field itself is `add_variant`, and isn't covered.
+- The function that picks the lines to leave out picks just the positions inside those fields. That the text follows it is only tested.
+
 About obligations:
 - Each promise is exactly what the reads need together, and is owed to just the consumers that need the field to be there or to have some type. A schema keeps them all exactly when its report is safe.
 - Withdrawing a consumer adds no obligation, and makes none stricter.
@@ -181,9 +186,9 @@ Each loop in the package ends, and none of its own indexes or sums can fail.
 
 ## What's only tested
 - Reading and printing paths, including which fields a `?` marks.
-- What a break for a wrong type says that the consumer needs, and that a record really fails at the very path that's reported. Breaks, notices, `impacts`, `free` and each part of a comparison are compared on random schemas with models that make records and try to read them.
+- What a break for a wrong type says that the consumer needs, and that a record really fails at the very path that's reported. Breaks, notices, `impacts`, `free`, `free_inside` and each part of a comparison are compared on random schemas with models that make records and try to read them.
 - That narrowing a schema, or adding a field that nobody reads, adds no break to a report.
 - The order of slots, impacts and `owed_to`, that no impact, reason or notice is repeated, that none is left with no names, and which names share a notice.
 - All wording, including what an InvalidSchema says, that the text of a report or a comparison doesn't depend on the order of the declarations, and that no name can put a control character or a line break in it.
 - Size: test/large.stet runs 20,000 fields against 200,000 reads, and a record that is nested 500 deep. Measured by hand, that takes under four seconds and 300 MB, with its comparisons. Depth has no set limit, but memory grows with its square, to 3 GB for one path of 8,000 steps. So limit the length of a path that comes from someone you don't trust.
-- Speed: test/growth.stet checks that the time to build a Schema, ask about it or compare two grows in step with the number of fields, names, reads and consumers. A report can still be far larger than its input, since each break or notice has its own list of names. A comparison makes both schemas' reports, so it takes about twice as long as those two together, even if little of them is new.
+- Speed: test/growth.stet checks that the time to build a Schema, ask about it, print a report or compare two schemas grows in step with the number of fields, names, reads and consumers. A report can still be far larger than its input, since each break or notice has its own list of names. A comparison makes both schemas' reports, so it takes about twice as long as those two together, even if little of them is new.

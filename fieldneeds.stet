@@ -27,6 +27,7 @@ part src/comparison_meaning
 part laws/changes
 part laws/impacts
 part laws/notices
+part laws/free_inside
 part laws/records
 part laws/false_alarms
 part laws/comparisons

@@ -62,6 +62,27 @@ proof fn needs_decide_who_remains(registry: Registry, needs: Map<FieldPath, Map<
   }
 }
 
+proof fn needs_decide_what_is_needed_inside(
+  registry: Registry,
+  needs: Map<FieldPath, Map<Text, Promise>>,
+  schema: Schema,
+) {
+  require every path: FieldPath, consumer: Text {
+    lists_need(needs, path, consumer, registry.reads_of(consumer))
+  }
+
+  claim every field: FieldPath {
+    is_needed_inside(needs, schema, field) == registry.relies_on_child_of(schema, field)
+  }
+
+  prove every path: FieldPath { is_needed(needs, path) == registry.relies_on(path) } by {
+    prove every consumer: Text {
+      need = entry_at(needs, path, consumer) else Promise {}
+      need.is_empty() == (not need.is_required and need.allowed.admits(:anything))
+    }
+  }
+}
+
 proof fn a_promise_survives_as_its_reads_do(
   promise: Promise,
   declared: [Read],

@@ -185,9 +185,23 @@ fn find_free_inside(
   schema: Schema,
   free: Map<FieldPath, List<Change>>,
 ) -> Set<FieldPath> {
+  claim every field: FieldPath {
+    result.has(field)
+      == (is_listed(free, field, :remove)
+        and schema.has_child_of(field)
+        and not is_needed_inside(needs, schema, field))
+  }
+
   needed_inside = find_needed_inside(needs, schema)
   var fields = Set<FieldPath>()
   for path, _ in schema.slots {
+    invariant every field: FieldPath {
+      fields.has(field)
+        == (is_listed(free, field, :remove)
+          and not needed_inside.has(field)
+          and any child, _ in schema.slots { not _rest.has(child) and child.is_child_of(field) })
+    }
+
     outer = path.outer() else continue
     if free.get(outer) is some(changes) and changes.has(:remove) and not needed_inside.has(outer) {
       fields.add(outer)
@@ -200,8 +214,19 @@ fn find_free_inside(
 // The positions where somebody needs something of a part that's sent, or of a field that could be
 // added. One step is far enough to look, since a read that goes deeper needs that part's type.
 fn find_needed_inside(needs: Map<FieldPath, Map<Text, Promise>>, schema: Schema) -> Set<FieldPath> {
+  claim every outer: FieldPath { result.has(outer) == is_needed_inside(needs, schema, outer) }
+
   var found = Set<FieldPath>()
   for path, readers in needs {
+    invariant every at: FieldPath {
+      found.has(at) == any child: FieldPath {
+        not _rest.has(child)
+          and child.is_child_of(at)
+          and schema.has_room_for(child)
+          and is_needed(needs, child)
+      }
+    }
+
     outer = path.outer() else continue
     if readers.all((_, promise) => promise.is_empty()) { continue }
     if schema.slots.has(path) or schema.can_add_field(path) { found.add(outer) }
@@ -212,6 +237,20 @@ fn find_needed_inside(needs: Map<FieldPath, Map<Text, Promise>>, schema: Schema)
 
 fn Schema.can_add_field(self, path: FieldPath) -> Bool {
   path.steps.last() is some(:field(_)) and @has_record_around(path)
+}
+
+spec fn is_needed_inside(
+  needs: Map<FieldPath, Map<Text, Promise>>,
+  schema: Schema,
+  outer: FieldPath,
+) -> Bool {
+  any child: FieldPath {
+    child.is_child_of(outer) and schema.has_room_for(child) and is_needed(needs, child)
+  }
+}
+
+spec fn is_needed(needs: Map<FieldPath, Map<Text, Promise>>, path: FieldPath) -> Bool {
+  needs.get(path) is some(readers) and any _, promise in readers { not promise.is_empty() }
 }
 
 spec fn is_free(

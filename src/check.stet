@@ -75,9 +75,17 @@ pub fn Registry.check(self, proposed: Schema) -> Report {
       == (is_listed(result.free, path, :remove) and can_do_without(@reads_of(consumer), path))
   }
 
+  claim every field: FieldPath {
+    result.free_inside.has(field)
+      == (is_listed(result.free, field, :remove)
+        and proposed.has_child_of(field)
+        and not @relies_on_child_of(proposed, field))
+  }
+
   needs = @needs()
   proof needs_decide_who_withstands(self, needs)
   proof needs_decide_who_remains(self, needs)
+  proof needs_decide_what_is_needed_inside(self, needs, proposed)
   breaks = find_breaks(needs, proposed)
   prove breaks.is_empty()
     or entry_at(breaks, breaks.key_at(0), breaks.value_at(0).key_at(0)) is not none

@@ -199,6 +199,37 @@ pub spec fn is_listed(free: Map<FieldPath, List<Change>>, path: FieldPath, chang
   free.get(path) is some(changes) and changes.has(change)
 }
 
+pub spec fn FieldPath.is_inside(self, outer: FieldPath) -> Bool {
+  @is_within(outer) and @steps.size > outer.steps.size
+}
+
+// The position is one step inside `outer`.
+pub spec fn FieldPath.is_child_of(self, outer: FieldPath) -> Bool {
+  @steps.size > 0 and @parent() == outer
+}
+
+pub spec fn Schema.has_child_of(self, outer: FieldPath) -> Bool {
+  any child, _ in @slots { child.is_child_of(outer) }
+}
+
+// The position is sent, or is a field that could be added to a record that is.
+pub spec fn Schema.has_room_for(self, path: FieldPath) -> Bool {
+  @slots.has(path) or (path.steps.last() is some(:field(_)) and @sends_record_around(path))
+}
+
+// Some consumer needs this field to be there, or needs a particular type at this position.
+pub spec fn Registry.relies_on(self, path: FieldPath) -> Bool {
+  any consumer: Text {
+    any one in @reads_of(consumer) { one.demands(path) or not one.accepts(path, :anything) }
+  }
+}
+
+pub spec fn Registry.relies_on_child_of(self, schema: Schema, outer: FieldPath) -> Bool {
+  any child: FieldPath {
+    child.is_child_of(outer) and schema.has_room_for(child) and @relies_on(child)
+  }
+}
+
 // A consumer reads this field, or something inside it, and none of its reads needs it to be there.
 pub spec fn can_do_without(declared: [Read], path: FieldPath) -> Bool {
   (any one in declared { one.visits(path) }) and every one in declared { not one.demands(path) }

@@ -44,6 +44,13 @@ fn FieldPath.outer(self) -> FieldPath? {
 
 // The nearest field that this position is inside.
 fn FieldPath.field_around(self) -> FieldPath? {
+  claim if result is some(field) { field.steps.last() is some(:field(_)) and @is_inside(field) }
+  claim every other: FieldPath {
+    if other.steps.last() is some(:field(_)) and @is_inside(other) {
+      result is some(field) and field.is_within(other)
+    }
+  }
+
   if @steps.is_empty() { return none }
 
   at = try @steps[..@steps.size - 1].find_last_where(step => step is :field(_))
