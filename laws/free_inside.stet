@@ -44,11 +44,8 @@ proof fn a_change_inside_for_one_read(
   if path.is_inside(field) {
     child = path.first_steps(field.steps.size + 1)
     the_way_to_a_slot_is_open(after, path.parent())
-    prove child.is_child_of(field)
     prove one.demands(child) or not one.accepts(child, :anything)
     prove after.has_room_for(child)
-    prove agrees_with_outer_kind(before.slots, child) and agrees_with_outer_kind(after.slots, child)
-    prove before.has_room_for(child)
   }
 }
 
@@ -89,12 +86,10 @@ proof fn a_field_inside_is_free_too(
 
   if inner != field and not registry.relies_on_child_of(schema, field) {
     the_way_to_a_slot_is_open(schema, path)
-    prove schema.slots.has(inner) and has_place_in(schema.slots, inner)
     prove schema.offers(inner, :remove)
     child = path.first_steps(inner.steps.size + 1)
     prove child.is_child_of(inner) and schema.slots.has(child)
     nothing_inside_is_relied_on(registry, schema, field, inner)
-    prove not registry.relies_on(inner)
     prove every consumer: Text { all_withstand(registry.reads_of(consumer), inner, :remove) }
     prove not registry.relies_on_child_of(schema, inner)
   }

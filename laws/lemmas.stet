@@ -75,12 +75,7 @@ proof fn needs_decide_what_is_needed_inside(
     is_needed_inside(needs, schema, field) == registry.relies_on_child_of(schema, field)
   }
 
-  prove every path: FieldPath { is_needed(needs, path) == registry.relies_on(path) } by {
-    prove every consumer: Text {
-      need = entry_at(needs, path, consumer) else Promise {}
-      need.is_empty() == (not need.is_required and need.allowed.admits(:anything))
-    }
-  }
+  prove every path: FieldPath { is_needed(needs, path) == registry.relies_on(path) }
 }
 
 proof fn a_promise_survives_as_its_reads_do(
