@@ -190,5 +190,5 @@ Each loop in the package ends, and none of its own indexes or sums can fail.
 - That narrowing a schema, or adding a field that nobody reads, adds no break to a report.
 - The order of slots, impacts and `owed_to`, that no impact, reason or notice is repeated, that none is left with no names, and which names share a notice.
 - All wording, including what an InvalidSchema says, that the text of a report or a comparison doesn't depend on the order of the declarations, and that no name can put a control character or a line break in it.
-- Size: test/large.stet runs 20,000 fields against 200,000 reads, and a record that is nested 500 deep. Measured by hand, that takes under four seconds and 300 MB, with its comparisons. Depth has no set limit, but memory grows with its square, to 3 GB for one path of 8,000 steps. So limit the length of a path that comes from someone you don't trust.
+- Size: test/large.stet runs 20,000 fields against 200,000 reads, and a record that is nested 500 deep. Measured by hand, that takes under five seconds and 300 MB, with its comparisons and printed reports. Depth has no set limit, but memory grows with its square, to 3 GB for one path of 8,000 steps. So limit the length of a path that comes from someone you don't trust.
 - Speed: test/growth.stet checks that the time to build a Schema, ask about it, print a report or compare two schemas grows in step with the number of fields, names, reads and consumers. A report can still be far larger than its input, since each break or notice has its own list of names. A comparison makes both schemas' reports, so it takes about twice as long as those two together, even if little of them is new.
