@@ -145,22 +145,24 @@ About the shape that the producer wrote, and the records that it allows:
 About a report:
 - A consumer is in `breaks` at a path just when a read of its own conflicts with the schema there. `broken_consumers()` has each of them once, in order of name.
 - Its reasons are just the ways in which the schema falls short of what it needs there: never sent, left out, the wrong type, or each name with no fallback.
-- Where a consumer doesn't break, its notices tell of just what it would lose: a field that it reads or a case that it reads inside, if that's never sent, and each name, or open text, that goes to the fallback of an `_or_other` read.
+- At a path where a consumer doesn't break, it gets a notice for these losses, and for no others:
+  - A field or a case that it reads, or reads inside, is never sent. Only the outermost one has the notice.
+  - A name, or any unknown text, would go to the fallback of an `_or_other` read.
 - A consumer is never said to fall back for a case that it reads, or reads inside.
 - Removing a field that nobody reads doesn't change who breaks, or where.
 - A new value or case breaks only consumers that read that position with no fallback, or that already read inside the new case.
 
 About the five kinds of change:
 - `impacts` lists each one that can be made, at each position, and no others.
-- If making one adds a break for a consumer, `impacts` names that consumer. For `add_variant`, that's a case that the consumer doesn't read into yet.
-- Each consumer that it names is broken once the change is made. For `change_type` that's a change to `:anything`, and for `add_variant` a name that the consumer doesn't know, so a milder change may break fewer.
-- `free` has just the changes for which `impacts` names nobody, and making one adds no break, with the same exception for `add_variant`.
+- If making one adds a break for a consumer, `impacts` names that consumer. The exception is adding a case that the consumer already reads inside.
+- Each consumer that it names is broken by the worst form of that change. For `change_type` that's a change to `:anything`, and for `add_variant` it's a name that the consumer doesn't know. A milder change may break fewer.
+- `free` has just the changes for which `impacts` names nobody. Making one adds no break, again unless it adds a case that somebody already reads inside.
 - A removal's `still_read_by` has just the consumers that would get a notice that they never get that field, once it was removed. They're in order of name, once each, and none is a consumer that it breaks. A report has these names for its free removals, and for nothing else.
 
 About "any change inside it":
-- `free_inside` has just the fields that are free to remove and have a position inside, where no consumer needs one of their own fields, items, values or cases to be there or to have some type. That counts a field that could be added, and not a case that isn't sent.
-- No change inside such a field adds a break, and nor do several at once. That includes adding a field. A new case of the field itself is `add_variant`, and isn't covered.
-- The function that picks the lines to leave out picks just the positions inside those fields. That the text follows it is only tested.
+- A field is in `free_inside` just when it's free to remove, it has a position inside, and no consumer needs anything inside it to be there or to have some type. That includes needing something of a field that could be added. A read that can't get inside doesn't count: one of a case that isn't sent, or one that takes the field for the wrong type.
+- No change inside such a field adds a break, and nor do several at once. That includes adding a field. But if the field is itself a variant, a new case isn't covered, and can still break somebody.
+- Just the positions inside those fields are picked to be left out of the text. That the printing then leaves them out is only tested.
 
 About obligations:
 - Each promise is exactly what the reads need together, and is owed to just the consumers that need the field to be there or to have some type. A schema keeps them all exactly when its report is safe.
@@ -169,20 +171,25 @@ About obligations:
 About a comparison:
 - A consumer that can read every record of the current shape, but not of the proposed one, has a new break, and a listed change names it.
 - The new and old breaks together are just those of the proposed schema judged alone, and none is both. They're divided by the three rules above, and the comparison is safe just when none is new.
-- If the only differences are required fields, narrowed types and dropped names, it's safe.
+- It's safe if the proposal only makes optional fields required, narrows types, or drops values and cases. Adding or removing a field isn't one of these.
 - `changes` has each difference between the two schemas, and no others. Each new break has exactly one of them as its cause, and a change names just the consumers whose new breaks it causes, in order of name and once each.
-- `newly_affected` tells a consumer just what its notices under the proposed schema do and those under the current one didn't cover, and just the dropped names that it lists and doesn't read as a case, where it doesn't break.
-- A notice for any unknown text covers each name, so a consumer that had one is never newly said to fall back at that position.
+- At a path where a consumer doesn't break, `newly_affected` tells it of these, and of nothing else:
+  - Each loss that it has a notice for under the proposed schema, and had none for under the current one.
+  - Each dropped value or case that it lists, apart from a case that it reads or reads inside.
+- A notice for any unknown text counts as one for every name. So a consumer that had one is never newly said to fall back at that position.
 - `mended` has just the consumers that broke at a position, no longer do and aren't cut off from it, in order of name and once each.
 
 Each loop in the package ends, and none of its own indexes or sums can fail.
 
 ### Where the proofs stop
-- They start from a Read that has already been built, and end at the values that a call returns. So they cover neither the text of a path nor that of a report or a comparison.
-- A record is taken to have just the fields that its shape lists, and no nulls. So they say nothing of a field that the producer still sends but has left out of the shape.
-- Two types count as the same if they have the same TypeName. That each type has the right one is only tested.
-- A change is defined as a difference between two Schemas' slots. That editing a Shape makes that difference is only tested.
-- Those about the five kinds of change take one at a time. All are about calls that return. A call can run out of memory, and of the library code that the package calls, only what `Schema(shape)` uses is proved not to panic.
+- They start from Reads and Shapes that have already been built, and end at the values that a call returns. So they cover neither the text of a path nor that of a report or a comparison.
+- A change that adds no break can still cost a consumer data, and not every such loss has a notice. There's none for a field that goes from a record that's only read as `:anything`, nor for a listed value that's left out when text becomes an enumeration.
+- A safe comparison can make things worse for a consumer that's already broken. One that reads an `:anything` as an integer has no new break when that becomes text, though it can then read none of it.
+- A record is taken to have just the fields that its shape lists, and no nulls. So the proofs say nothing of a field that the producer still sends but has left out of the shape.
+- A comparison tells types apart by their names, such as "an integer" or "a record". That each type is given the right name is only tested.
+- The proofs take a change to be a difference between two Schemas. That the matching edit to a Shape makes just that difference is only tested.
+- The rules about the five kinds of change are for one change at a time.
+- All the rules are about calls that return, and any call can run out of memory. The library code that the package calls is only proved not to panic for `Schema(shape)`.
 
 ## What's only tested
 - Reading and printing paths, including which fields a `?` marks.
