@@ -35,3 +35,24 @@ These follow README.md or NOTES.md, so they aren't bugs, but each could hurt a u
 6. **Memory can far outgrow the answer.** With 1,000 consumers that each know two of 20,000 values and have a fallback, adding one value takes 1.5 GB to print a comparison of 34 KB. If they all read it as an integer, it takes 3.5 GB. Is that acceptable?
 
 The two open questions in NOTES.md also still stand. The program does what they say, so it departs from the ticket for a read such as `discount?.percent`.
+
+## 2027-01-07, of commit 6cf2a96
+A second look at the same code, where the review above didn't go. I found no new bug. The code hasn't changed, so that review's bug and questions still stand.
+
+### What I tried
+- 100,000 random registries through a separate program that imports the package, with up to 70 values or 40 cases at a position:
+  - Shuffling fields, names and consumers, giving each read twice and quoting every name never changed the words of a report, a comparison or an obligation. No line was printed twice.
+  - The proofs take the five kinds of change one at a time, so I made many free ones at once, by editing the Shape. Of some 66,000 such proposals, eight broke somebody, and all eight are question 1 below.
+  - In some 41,000 chains of two safe releases, going straight from the first schema to the last was safe too.
+- 2.2 million paths against a parser of my own: every string of up to six tokens out of eleven, and odd escapes in quoted names. It agreed on each, and no error's text had a control character.
+- Some 25 proposals written by hand, most of them for a consumer that's already broken or has declared the wrong thing.
+- The project's tests as JavaScript and as Wasm, and `stet release` of a program that imports the package. All passed.
+- Size: trees of 130,000 positions with only two names, 50,000 long names that share a prefix, 20,000 consumers of one case each, 10,000 consumers that withdraw and declare again, and a name of 40 MB. Each call took under two seconds.
+
+### For the owner to decide
+As above, these aren't bugs, but each could hurt a user, and I ran them all. Reads are as text unless it says otherwise.
+1. **"add variant" is free even when somebody is waiting for the new case.** `payment` has only the case card, and fraud already reads `payment:wallet.id`. The report says "payment: add variant", yet adding a wallet with no `id` breaks fraud. README.md gives this exception, but the report's only hint is fraud's notice for `payment:wallet`. Should the line name the cases that are already read?
+2. **One old break hides every loss at that field.** billing knows only paid, and `status` goes from paid, test to just test. billing could read each real order and now can read none, but the comparison is safe, with the same "Already broken" line as before. Likewise, mailer needs an optional `status` and knows paid and refunded, with a fallback. Renaming refunded to returned is safe, and gives it no notice. Should a consumer that's already broken still be told what it newly loses?
+3. **What's really read inside a map or a variant can be listed as free.** A read of one key of a map, or of a field that every case has, counts as a break at the map or the variant, and then protects nothing inside it. With a read of `labels.env?` from a map of text, "labels.*: change type" is free, and changing the values to integers is a safe comparison. With a read of `payment.amount` as an integer, so is removing `payment:card.amount`. Such a consumer may well work today, and be left under "Already broken" for good. Should one key of a map be readable, or should nothing be called free inside a position where somebody is cut off?
+4. **Making a field optional names none of its readers.** mailer reads `email?`, which is always sent today. The line is "email: remove (still read by mailer), make optional", and the comparison says only "email: made optional". The producer may then leave it out of every record, which costs mailer as much as a removal. Should mailer be named there too?
+5. **Time can grow with the cube of the depth.** Each level of a record has `id` and an optional `next`, and one consumer reads the `id` at every level. `compare` takes 1.3 s at a depth of 500, 10 s at 1,000, and 110 s and 1.7 GB at 2,000. No real record is that deep, so I don't count it as a bug, but README.md warns only of memory, and a limit chosen by that would allow this. Should depth have a set limit?
