@@ -128,10 +128,32 @@ test "a read that needs nothing inside a field, or never gets inside, leaves it 
     == ["debug: remove (still read by audit), any change inside it"]
 }
 
-test "a new case is a change to the variant, and not one inside it" {
-  registry = only("billing", [reads("payment?", :cases(["card"]))])
-  expect free_lines(registry, record([optional("payment", :variant([case("card")]))]))
-    == ["payment: remove (still read by billing), any change inside it"]
+fn card_or_bank() -> Schema {
+  record([optional("payment", :variant([case("bank"), case("card", [required("last4", :text)])]))])
+}
+
+const lines_inside_payment: List<Text> = [
+  "payment:bank: change type",
+  "payment:card.last4: remove, make optional, change type",
+  "payment:card: change type",
+]
+
+test "a variant has no ending if a reader has no fallback for a new case" {
+  strict = only("billing", [reads("payment?", :cases(["card", "bank"]))])
+  expect free_lines(strict, card_or_bank())
+    == ["payment: remove (still read by billing)"] + lines_inside_payment
+
+  tolerant = only("billing", [reads("payment?", :cases_or_other(["card", "bank"]))])
+  expect free_lines(tolerant, card_or_bank())
+    == ["payment: remove (still read by billing), add variant, any change inside it"]
+}
+
+test "nor has it if a reader needs something of a case that isn't sent yet" {
+  expect free_lines(only("fraud", [reads("payment?:wallet.id", :text)]), card_or_bank())
+    == ["payment: remove (still read by fraud), add variant"] + lines_inside_payment
+
+  expect free_lines(only("fraud", [reads("payment?:wallet", :anything)]), card_or_bank())
+    == ["payment: remove (still read by fraud), add variant, any change inside it"]
 }
 
 fn is_inside(path: FieldPath, outer: FieldPath) -> Bool {
