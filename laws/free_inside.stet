@@ -11,7 +11,7 @@ pub proof fn no_change_inside_breaks_anybody(
   path: FieldPath,
   consumer: Text,
 ) {
-  require every at: FieldPath { at.is_inside(field) or after.agrees_at(before, at) }
+  require after.differs_only_inside(before, field)
 
   claim if registry.check(before).free_inside.has(field)
       and registry.check(after).blames(path, consumer) {
@@ -25,6 +25,19 @@ pub proof fn no_change_inside_breaks_anybody(
   }
 }
 
+// A variant's cases are inside it, as a record's fields are, so it may gain or drop any.
+spec fn Schema.differs_only_inside(self, before: Schema, field: FieldPath) -> Bool {
+  stays_a_variant = before.slots.get(field) is some(was)
+    and @slots.get(field) is some(now)
+    and was.kind is :variant(_)
+    and now.kind is :variant(_)
+    and now.is_optional == was.is_optional
+
+  every at: FieldPath {
+    at.is_inside(field) or (at == field and stays_a_variant) or @agrees_at(before, at)
+  }
+}
+
 proof fn a_change_inside_for_one_read(
   one: Read,
   before: Schema,
@@ -32,7 +45,7 @@ proof fn a_change_inside_for_one_read(
   field: FieldPath,
   path: FieldPath,
 ) {
-  require every at: FieldPath { at.is_inside(field) or after.agrees_at(before, at) }
+  require after.differs_only_inside(before, field)
   require one.fails_at(after, path)
 
   claim one.fails_at(before, path) or any child: FieldPath {

@@ -182,16 +182,25 @@ fn shape_at(shape: Shape, steps: [Step]) -> Shape {
   shape_at(inner, steps[1..])
 }
 
-// The worst that each change inside a shape can make of it, and the same for each new field.
+// A new field or case may have a name that some team knows, or one that none does.
+fn with_one_more_part(shape: Shape) -> List<Shape> {
+  (alphabet + ["new"]).filter_map(name => match shape {
+    :record(fields) if fields.all(field => field.name != name) =>
+      some(Shape.record(fields + [optional(name, :anything)]))
+    :variant(cases) if cases.all(one => one.name != name) =>
+      some(Shape.variant(cases + [Case { name, payload: :anything }]))
+    else => none
+  })
+}
+
+// The worst that each change inside a shape can make of it, including each new field or case.
 fn changed_inside(shape: Shape) -> List<Shape> {
   var shapes = makeable_changes(shape)
     .filter(((path, _)) => not path.steps.is_empty())
     .filter_map(((path, change)) => changed(shape, path.steps, change, :anything))
 
   for steps in positions(shape) {
-    :record(fields) = shape_at(shape, steps) else continue
-    for name in alphabet.filter(name => fields.all(field => field.name != name)) {
-      wider: Shape = :record(fields + [optional(name, :anything)])
+    for wider in with_one_more_part(shape_at(shape, steps)) {
       shapes.push(changed(shape, steps, :change_type, wider) else panic("any type can change"))
     }
   }
