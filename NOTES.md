@@ -1,9 +1,7 @@
 # Notes
 
 ## Open questions
-Both are about the ending "any change inside it", which the ticket asks for on every field that's free to remove and has a position inside.
-- That clashes with rule 6 where a consumer can do without a field, but needs something of it when it's sent. With a read of `discount?.percent`, `discount` is free to remove, yet removing `percent` breaks the reader. Rule 6 is kept: such a field has no ending, and the lines inside it stay. Should it get a shorter form of its own?
-- Adding a field is taken to be a change inside its record. So a read of `debug?.port?` as an integer keeps the ending off `debug` even while `port` isn't sent, since adding it as text would break the reader. Should the ending speak only of the positions that are sent today?
+None.
 
 ## Rules that must always hold
 1. If a proposed schema allows a record that a consumer can't read, that consumer is reported, at the field that's at fault.
@@ -22,12 +20,12 @@ Both are about the ending "any change inside it", which the ticket asks for on e
 14. No position inside a field whose line ends in "any change inside it" has a free line of its own.
 15. That ending only shortens a report's text. `free` and `still_read_by` still have the positions inside the field.
 16. A consumer that was told that it would fall back for any unknown text is never newly said to fall back at that position.
+17. No change inside a field whose line ends in "any change inside it" breaks anybody, including a new field or a new case.
 
 ## Other rules
 - `check` judges a schema by itself, so a consumer that was already broken is reported again. Only `compare` tells new breaks from old.
 - Until a case is sent, `add_variant` can be free at its variant, even if a consumer already reads inside that case.
-- A new case is a change to its variant, and not one inside it. So it's only free if the variant's line says "add variant", whatever that line's ending.
-- A need inside a field keeps the ending off its line, even if that consumer is already broken there. A read that takes the field itself for the wrong type doesn't, since it never gets inside.
+- A need inside a field keeps the ending off its line, even if that consumer is already broken there. A read that takes the field itself for the wrong type never gets inside, so it only keeps the ending off a variant, and only by keeping "add variant" off its line.
 - What a consumer understands is a type, or the names in an enumeration or a variant. Ranges of numbers and formats of text can't be declared.
 - Null is the same as absent. So a consumer that tolerates absence is taken to tolerate null, and a null item in a list or a map can only be described as `:anything`.
 - Records, maps and variants are different kinds. Reading `labels.env?` from a map breaks, and so does reading `payment.amount` when every case has an amount.

@@ -117,7 +117,7 @@ A Report prints as above, and has `is_safe()`, `broken_consumers()`, four maps b
 - `notices` has those that cope, but never get a field that they read or a case that they read inside, or would use their fallback. A case that a consumer reads, or reads inside, never goes to its fallback. Look here for a rename that would silently lose data. A value or a case that a consumer only lists can be dropped with no notice here, but a comparison gives one.
 - `free` has the changes that break nobody, out of `remove`, `make_optional`, `change_type`, `allow_fractions` and `add_variant`. That includes removing a field whose readers can all do without it.
 - `still_read_by` names those readers, in order of name, for each field that's free to remove and has any. They would silently lose the field. Reading anything inside it counts, but reading a record around it as `:anything` doesn't.
-- `free_inside` has each field that's free to remove and has a position inside it, unless a consumer needs something inside it. Its line ends in "any change inside it", and the positions inside it get no lines, though `free` and `still_read_by` have them. With a read of `discount?.percent` as an integer, `discount` is free to remove, but changing `percent` would break the reader. So that line has no such ending, and those inside it are printed.
+- `free_inside` has each field that's free to remove and has a position inside it, unless a consumer needs something inside it, even of a field or a case that isn't sent yet. For a variant, `add_variant` has to be free too. Its line ends in "any change inside it", and the positions inside it get no lines, though `free` and `still_read_by` have them. With a read of `discount?.percent` as an integer, `discount` is free to remove, but changing `percent` would break the reader. So that line has no such ending, and those inside it are printed.
 
 Narrowing never breaks anyone, so it isn't listed: requiring a field, or dropping a value or a case. A new field is safe under any name that nobody reads yet, and so is a new case where `add_variant` is free. If someone already reads that name, `check` the schema that has it.
 
@@ -160,8 +160,8 @@ About the five kinds of change:
 - A removal's `still_read_by` has just the consumers that would get a notice that they never get that field, once it was removed. They're in order of name, once each, and none is a consumer that it breaks. A report has these names for its free removals, and for nothing else.
 
 About "any change inside it":
-- A field is in `free_inside` just when it's free to remove, it has a position inside, and no consumer needs anything inside it to be there or to have some type. That includes needing something of a field that could be added. A read that can't get inside doesn't count: one of a case that isn't sent, or one that takes the field for the wrong type.
-- No change inside such a field adds a break, and nor do several at once. That includes adding a field. But if the field is itself a variant, a new case isn't covered, and can still break somebody.
+- A field is in `free_inside` just when it's free to remove, it's free to gain a case if it's a variant, it has a position inside, and no consumer needs anything inside it to be there or to have some type. That includes needing something of a field or a case that could be added. A read that takes the field for the wrong type can't get inside, so it needs nothing there.
+- No change inside such a field adds a break, and nor do several at once. That includes adding a field or a case.
 - Just the positions inside those fields are picked to be left out of the text. That the printing then leaves them out is only tested.
 
 About obligations:

@@ -21,6 +21,9 @@ pub proof fn no_change_inside_breaks_anybody(
   if not registry.relies_on_child_of(before, field) and before.slots.has(field) {
     if registry.reads_of(consumer).first_where(one => one.fails_at(after, path)) is some(failing) {
       a_change_inside_for_one_read(failing, before, after, field, path)
+      prove if all_withstand(registry.reads_of(consumer), field, :add_variant) {
+        failing.withstands(field, :add_variant)
+      }
     }
   }
 }
@@ -48,11 +51,13 @@ proof fn a_change_inside_for_one_read(
   require after.differs_only_inside(before, field)
   require one.fails_at(after, path)
 
-  claim one.fails_at(before, path) or any child: FieldPath {
-    child.is_child_of(field)
-      and before.has_room_for(child)
-      and (one.demands(child) or not one.accepts(child, :anything))
-  }
+  claim one.fails_at(before, path)
+    or (before.sends_variant_at(field) and not one.withstands(field, :add_variant))
+    or any child: FieldPath {
+      child.is_child_of(field)
+        and before.has_room_for(child)
+        and (one.demands(child) or not one.accepts(child, :anything))
+    }
 
   if path.is_inside(field) {
     child = path.first_steps(field.steps.size + 1)
@@ -104,6 +109,10 @@ proof fn a_field_inside_is_free_too(
     prove child.is_child_of(inner) and schema.slots.has(child)
     nothing_inside_is_relied_on(registry, schema, field, inner)
     prove every consumer: Text { all_withstand(registry.reads_of(consumer), inner, :remove) }
+    prove every consumer: Text {
+      all_withstand(registry.reads_of(consumer), inner, :add_variant)
+    }
+
     prove not registry.relies_on_child_of(schema, inner)
   }
 }

@@ -188,6 +188,7 @@ fn find_free_inside(
   claim every field: FieldPath {
     result.has(field)
       == (is_listed(free, field, :remove)
+        and is_open_to_cases(free, schema, field)
         and schema.has_child_of(field)
         and not is_needed_inside(needs, schema, field))
   }
@@ -198,21 +199,22 @@ fn find_free_inside(
     invariant every field: FieldPath {
       fields.has(field)
         == (is_listed(free, field, :remove)
+          and is_open_to_cases(free, schema, field)
           and not needed_inside.has(field)
           and any child, _ in schema.slots { not _rest.has(child) and child.is_child_of(field) })
     }
 
     outer = path.outer() else continue
-    if free.get(outer) is some(changes) and changes.has(:remove) and not needed_inside.has(outer) {
-      fields.add(outer)
-    }
+    changes = free.get(outer) else continue
+    if schema.has_variant_at(outer) and not changes.has(:add_variant) { continue }
+    if changes.has(:remove) and not needed_inside.has(outer) { fields.add(outer) }
   }
 
   fields
 }
 
-// The positions where somebody needs something of a part that's sent, or of a field that could be
-// added. One step is far enough to look, since a read that goes deeper needs that part's type.
+// The positions where somebody needs something of a part that's sent, or that could be added. One
+// step is far enough to look, since a read that goes deeper needs that part's type.
 fn find_needed_inside(needs: Map<FieldPath, Map<Text, Promise>>, schema: Schema) -> Set<FieldPath> {
   claim every outer: FieldPath { result.has(outer) == is_needed_inside(needs, schema, outer) }
 
@@ -229,14 +231,22 @@ fn find_needed_inside(needs: Map<FieldPath, Map<Text, Promise>>, schema: Schema)
 
     outer = path.outer() else continue
     if readers.all((_, promise) => promise.is_empty()) { continue }
-    if schema.slots.has(path) or schema.can_add_field(path) { found.add(outer) }
+    if schema.can_hold(path) { found.add(outer) }
   }
 
   found
 }
 
-fn Schema.can_add_field(self, path: FieldPath) -> Bool {
-  path.steps.last() is some(:field(_)) and @has_record_around(path)
+fn Schema.can_hold(self, path: FieldPath) -> Bool {
+  claim result == @has_room_for(path)
+
+  step = path.steps.last() else return true
+  @slots.get(path.first_steps(path.steps.size - 1)) is some(outer)
+    and step.container().admits(outer.kind)
+}
+
+fn Schema.has_variant_at(self, path: FieldPath) -> Bool {
+  @slots.get(path) is some(slot) and slot.kind is :variant(_)
 }
 
 spec fn is_needed_inside(

@@ -78,6 +78,7 @@ pub fn Registry.check(self, proposed: Schema) -> Report {
   claim every field: FieldPath {
     result.free_inside.has(field)
       == (is_listed(result.free, field, :remove)
+        and is_open_to_cases(result.free, proposed, field)
         and proposed.has_child_of(field)
         and not @relies_on_child_of(proposed, field))
   }

@@ -212,9 +212,20 @@ pub spec fn Schema.has_child_of(self, outer: FieldPath) -> Bool {
   any child, _ in @slots { child.is_child_of(outer) }
 }
 
-// The position is sent, or is a field that could be added to a record that is.
-pub spec fn Schema.has_room_for(self, path: FieldPath) -> Bool {
-  @slots.has(path) or (path.steps.last() is some(:field(_)) and @sends_record_around(path))
+// The position is sent, or is a field or a case that could be added to what is.
+pub spec fn Schema.has_room_for(self, path: FieldPath) -> Bool { has_place_in(@slots, path) }
+
+pub spec fn Schema.sends_variant_at(self, path: FieldPath) -> Bool {
+  @slots.get(path) is some(slot) and slot.kind is :variant(_)
+}
+
+// If there's a variant at this position, it's free to gain a case.
+pub spec fn is_open_to_cases(
+  free: Map<FieldPath, List<Change>>,
+  schema: Schema,
+  path: FieldPath,
+) -> Bool {
+  not schema.sends_variant_at(path) or is_listed(free, path, :add_variant)
 }
 
 // Some consumer needs this field to be there, or needs a particular type at this position.
