@@ -270,3 +270,53 @@ test "a consumer that broke inside a dropped case is mended, and told of the los
       payment:bank.iban: ledger
     """
 }
+
+test "an old break doesn't hide a dropped name, unless it's for the wrong type" {
+  var registry = Registry()
+  registry.declare("billing", [reads("status", :values(["paid"]))])
+  registry.declare("legacy", [reads("status", :cases(["paid"]))])
+  comparison = compared(
+    registry,
+    [required("status", :values(["paid", "test"]))],
+    [required("status", :values(["test"]))],
+  )
+
+  expect comparison.is_safe()
+  expect "{comparison}" == """
+    Changes:
+      status: drops paid
+    New breaks: none
+    Newly affected:
+      status: billing would no longer get paid
+    Already broken:
+      status: billing has no fallback for test
+      status: legacy needs a case among (paid), but may get an enumeration
+    Mended: none
+    """
+}
+
+test "a new break withholds every notice, and an old one all but that for a dropped name" {
+  var registry = Registry()
+  registry.declare("billing", [reads("status", :values(["paid", "refunded"]))])
+  registry.declare("mailer", [reads("status", :values_or_other(["paid", "refunded"]))])
+  comparison = compared(
+    registry,
+    [optional("status", :values(["paid", "refunded"]))],
+    [optional("status", :values(["paid", "returned"]))],
+  )
+
+  expect not comparison.is_safe()
+  expect "{comparison}" == """
+    Changes:
+      status: drops refunded
+      status: gains returned (breaks billing)
+    New breaks:
+      status: billing has no fallback for returned
+    Newly affected:
+      status: mailer would no longer get refunded
+    Already broken:
+      status: billing needs it, but it may be left out
+      status: mailer needs it, but it may be left out
+    Mended: none
+    """
+}

@@ -43,8 +43,11 @@ test "a dropped case that's read is left out, and the others stay" {
     == [:no_longer_gets(["c"])]
 }
 
-test "a consumer that breaks there isn't told of a dropped name, even if the break is old" {
-  expect told([reads(".", :values(["a"]))], :values(["a", "b"]), :values(["b"])) == []
+test "a consumer whose breaks there are all old is told of a dropped value or case" {
+  expect told([reads(".", :values(["a"]))], :values(["a", "b"]), :values(["b"]))
+    == [:no_longer_gets(["a"])]
+  expect told([reads(".", :cases(["a"]))], :variant([case("a"), case("b")]), :variant([case("b")]))
+    == [:no_longer_gets(["a"])]
 }
 
 test "the notices are those that the model gives" {
