@@ -188,6 +188,35 @@ pub proof fn a_fallback_for_any_text_leaves_none_to_be_new(
   }
 }
 
+pub proof fn nobody_silently_loses_a_name_that_it_lists(
+  registry: Registry,
+  current: Schema,
+  proposed: Schema,
+  consumer: Text,
+  one: Read,
+  name: Text,
+) {
+  require registry.reads_of(consumer).has(one), one.understands.lists(name)
+  require proposed.differs(current, one.path, :drops(name))
+
+  claim if registry.compare(current, proposed) returns comparison {
+    comparison.tells_of_lost_name(one.path, consumer, name)
+      or (any fault: Fault { has_fault(comparison.new_breaks, one.path, consumer, fault) })
+      or any sent: TypeName {
+        has_fault(comparison.already_broken, one.path, consumer, :wrong_type(sent))
+      }
+  }
+}
+
+// The consumer would no longer get the name, or would never get the case that has that name.
+spec fn Comparison.tells_of_lost_name(self, path: FieldPath, consumer: Text, name: Text) -> Bool {
+  is_noted(@newly_affected, path, consumer, :dropped_name(name)) or any inner: FieldPath {
+    inner.is_child_of(path)
+      and inner.enters(path, name)
+      and is_noted(@newly_affected, inner, consumer, :whole_position)
+  }
+}
+
 pub proof fn narrowing_gives_no_new_break(registry: Registry, current: Schema, proposed: Schema) {
   require every path: FieldPath, difference: Difference {
     if proposed.differs(current, path, difference) {

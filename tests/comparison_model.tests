@@ -208,7 +208,8 @@ pub fn expected_newly_affected(given: Proposal) -> Findings<Notice> {
     }
   }
 
-  broken = failures(given.teams, given.proposed)
+  breaks = expected_breaks(given.teams, given.proposed)
+  new_breaks = expected_part(given, wants_old: false)
   for path, lines in differences.group_by(line => line.0) {
     for team in given.teams {
       names = lines.filter_map(line => match line.1 {
@@ -216,7 +217,11 @@ pub fn expected_newly_affected(given: Proposal) -> Findings<Notice> {
         else => none
       })
 
-      if names.is_empty() or broken.has((path, team.name)) { continue }
+      has_new_break = not findings_at(new_breaks, path.steps, team.name).is_empty()
+      has_wrong_type =
+        findings_at(breaks, path.steps, team.name).any(reason => reason is :wrong_kind(_, _))
+      if names.is_empty() or has_new_break or has_wrong_type { continue }
+
       edit notices = affected.get_or_insert(path, Map()).get_or_insert(team.name, [])
       notices.push(:no_longer_gets(names.sorted()))
     }
