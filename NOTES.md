@@ -21,6 +21,7 @@ None.
 15. That ending only shortens a report's text. `free` and `still_read_by` still have the positions inside the field.
 16. A consumer that was told that it would fall back for any unknown text is never newly said to fall back at that position.
 17. No change inside a field whose line ends in "any change inside it" breaks anybody, including a new field or a new case.
+18. A consumer that lists a name which is dropped is told of that loss, unless it has a new break or the wrong type there.
 
 ## Other rules
 - `check` judges a schema by itself, so a consumer that was already broken is reported again. Only `compare` tells new breaks from old.
@@ -33,7 +34,7 @@ None.
 - All of a consumer's reads apply. If one tolerates absence or has a fallback and another doesn't, the stricter one decides. Reads that contradict each other are accepted, and show up as a conflict.
 - Reading inside one case implies a fallback for the others, unless the consumer also declares `:cases(names)` there.
 - An obligation inside a case stays even if another consumer rules that case out, or else it would appear when that consumer withdrew.
-- A consumer that breaks at a path gets no notice for the same path.
+- A consumer that breaks at a path gets no notice for the same path, apart from a comparison's "would no longer get".
 - Only an `_or_other` read gets a notice that it would fall back, and each is judged by its own list of names. So a consumer can have several at one path. The cases in rule 9 are left out of each, and a notice with no name left isn't given.
 - For a consumer that's already broken at a position, `impacts` only says whether the change goes against its reads there. Not being named doesn't mean that it's mended.
 - If a shape has several faults, `Schema(shape)` fails with the first that's written, taking a position's own names before anything inside it.
@@ -43,6 +44,6 @@ None.
 - A break's words don't have the names in a wrong type. So a consumer that needs an integer and gets an enumeration has no new break when that gains a value. One wrong type in place of another is a new break, unless it's a narrowing.
 - Where a type changes to an enumeration or a variant, that change is the cause of a new break for a name. No names are gained or dropped there, so nobody "would no longer get" one.
 - A fallback name is old if any of the consumer's notices at that position had it, or was for any unknown text. Each new notice keeps its own list of names, and two that are left with the same names are given once.
-- A consumer that broke at a position had no notice there. So once it's mended, any notice that it has there is new.
+- A consumer that broke at a position had no notice there in the current schema's report. So once it's mended, any notice that it has there is new.
 - Mended has a line for each consumer at each position.
 - A consumer that broke inside a dropped case, or inside a removed field that it can do without, is listed as mended. Its notice tells of the loss.

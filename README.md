@@ -125,7 +125,7 @@ Narrowing never breaks anyone, so it isn't listed: requiring a field, or droppin
 A Comparison prints as above. `is_safe()` is true when it has no new break, and it has five maps by path:
 - `changes` has each Difference, whether or not anybody reads it, with the consumers that it breaks, in order of name. It's one of `added`, `removed`, `made_optional`, `made_required`, `type_changed(was, now)`, and `gains(name)` or `drops(name)` for a value or a case. Nothing more is listed for or inside what was added, removed, gained or dropped, nor inside a changed type. Order is no difference, and a rename is two.
 - `new_breaks` and `already_broken` divide the proposed schema's `breaks` between them. Names with no fallback are taken one at a time, so one line may be split.
-- `newly_affected` has the proposed schema's notices that the consumer didn't have at that position before, again one name at a time. One that would fall back for any unknown text isn't newly affected when that text becomes an enumeration, since those values already went to its fallback. It also has `no_longer_gets(names)`, as in `status: mailer would no longer get refunded`, for dropped names that a consumer lists, with or without a fallback. That leaves out a case that it reads or reads inside, which has its own notice, and a consumer that breaks there.
+- `newly_affected` has the proposed schema's notices that the consumer didn't have at that position before, again one name at a time. One that would fall back for any unknown text isn't newly affected when that text becomes an enumeration, since those values already went to its fallback. It also has `no_longer_gets(names)`, as in `status: mailer would no longer get refunded`, for dropped names that a consumer lists, with or without a fallback. That leaves out a case that it reads or reads inside, which has its own notice. It's the only notice that a consumer can get where it breaks: it does if its breaks there are all old, and none is for the wrong type.
 - `mended` has the consumers that broke there and no longer do, in order of name, unless they're now cut off from there.
 
 A consumer is *cut off* from everything inside a position where it breaks because that's never sent or has the wrong type. A break is old if any of these holds, and otherwise new:
@@ -173,9 +173,10 @@ About a comparison:
 - The new and old breaks together are just those of the proposed schema judged alone, and none is both. They're divided by the three rules above, and the comparison is safe just when none is new.
 - It's safe if the proposal only makes optional fields required, narrows types, or drops values and cases. Adding or removing a field isn't one of these.
 - `changes` has each difference between the two schemas, and no others. Each new break has exactly one of them as its cause, and a change names just the consumers whose new breaks it causes, in order of name and once each.
-- At a path where a consumer doesn't break, `newly_affected` tells it of these, and of nothing else:
+- `newly_affected` tells a consumer of these, and of nothing else:
   - Each loss that it has a notice for under the proposed schema, and had none for under the current one.
-  - Each dropped value or case that it lists, apart from a case that it reads or reads inside.
+  - Each dropped value or case that it lists, apart from a case that it reads or reads inside, wherever it has no new break and none for the wrong type.
+- A consumer that lists a dropped name is told of that loss by one of those two, unless it has a new break or the wrong type there.
 - A notice for any unknown text counts as one for every name. So a consumer that had one is never newly said to fall back at that position.
 - `mended` has just the consumers that broke at a position, no longer do and aren't cut off from it, in order of name and once each.
 

@@ -1,4 +1,4 @@
-// Consumers that a proposal newly affects, without breaking them.
+// Consumers that a proposal newly affects, without giving them a new break.
 
 part of fieldneeds
 
@@ -111,12 +111,13 @@ fn add_dropped_names(
   edit notices: ByField<Notice>,
   consumers: Map<Text, List<Read>>,
   changes: Map<FieldPath, Map<Difference, List<Text>>>,
-  breaks: ByField<Reason>,
+  new_breaks: ByField<Reason>,
+  old_breaks: ByField<Reason>,
 ) {
   claim every path: FieldPath, consumer: Text, loss: Loss {
     is_noted(notices, path, consumer, loss)
       == (is_noted(old notices, path, consumer, loss)
-        or (entry_at(breaks, path, consumer) is none
+        or (hears_of_lost_names(new_breaks, old_breaks, path, consumer)
           and misses(consumers.get(consumer) else [], changes, path, loss)))
   }
 
@@ -125,7 +126,7 @@ fn add_dropped_names(
       is_noted(notices, at, name, loss)
         == (is_noted(old notices, at, name, loss)
           or (not _rest.has(name)
-            and entry_at(breaks, at, name) is none
+            and hears_of_lost_names(new_breaks, old_breaks, at, name)
             and misses(consumers.get(name) else [], changes, at, loss)))
     }
 
@@ -137,14 +138,34 @@ fn add_dropped_names(
           == (is_noted(before, at, name, loss)
             or (name == consumer
               and not _rest.has(at)
-              and entry_at(breaks, at, name) is none
+              and hears_of_lost_names(new_breaks, old_breaks, at, name)
               and misses(declared, changes, at, loss)))
       }
 
-      if breaks.get(path) is some(broken) and broken.has(consumer) { continue }
-      add_notice(edit notices, path, consumer, :no_longer_gets(names.keys().sorted()))
+      if withholds_lost_names(new_breaks, old_breaks, path, consumer) { continue }
+
+      notice = Notice.no_longer_gets(names.keys().sorted())
+      prove every loss: Loss {
+        notice.tells_of(loss) == misses(declared, changes, path, loss)
+      }
+
+      add_notice(edit notices, path, consumer, notice)
     }
   }
+}
+
+fn withholds_lost_names(
+  new_breaks: ByField<Reason>,
+  old_breaks: ByField<Reason>,
+  path: FieldPath,
+  consumer: Text,
+) -> Bool {
+  claim result == not hears_of_lost_names(new_breaks, old_breaks, path, consumer)
+
+  new_faults = faults_at(new_breaks, path, consumer)
+  prove new_faults.is_empty() or has_fault(new_breaks, path, consumer, new_faults[0])
+  not new_faults.is_empty()
+    or faults_at(old_breaks, path, consumer).any(fault => fault is :wrong_type(_))
 }
 
 spec fn misses(

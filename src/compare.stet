@@ -56,7 +56,7 @@ pub fn Registry.compare(self, current: Schema, proposed: Schema) -> Comparison {
     is_noted(result.newly_affected, path, consumer, :dropped_name(name))
       == (proposed.differs(current, path, :drops(name))
         and only_list(@reads_of(consumer), path, name)
-        and not @check(proposed).blames(path, consumer))
+        and hears_of_lost_names(result.new_breaks, result.already_broken, path, consumer))
   }
 
   claim every path: FieldPath, consumer: Text {
@@ -99,7 +99,7 @@ pub fn Registry.compare(self, current: Schema, proposed: Schema) -> Comparison {
         and only_list(@reads_of(consumer), path, name))
   }
 
-  add_dropped_names(edit newly_affected, @consumers, changes, after.breaks)
+  add_dropped_names(edit newly_affected, @consumers, changes, new_breaks, already_broken)
   mended = find_mended(@consumers, before.breaks, after.breaks)
   Comparison { changes, new_breaks, newly_affected, already_broken, mended }
 }

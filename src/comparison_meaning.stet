@@ -114,6 +114,21 @@ pub spec fn is_covered(
     or (loss is :name(_) and is_noted(notices, path, consumer, :unknown_text))
 }
 
+// The consumer has no new break at this position, and no old one for the wrong type.
+pub spec fn hears_of_lost_names(
+  new_breaks: ByField<Reason>,
+  old_breaks: ByField<Reason>,
+  path: FieldPath,
+  consumer: Text,
+) -> Bool {
+  opaque
+
+  every fault: Fault {
+    not has_fault(new_breaks, path, consumer, fault)
+      and not (fault is :wrong_type(_) and has_fault(old_breaks, path, consumer, fault))
+  }
+}
+
 // One of these reads lists the name at this position, and none reads it as a case.
 pub spec fn only_list(declared: [Read], path: FieldPath, name: Text) -> Bool {
   (any one in declared { one.path == path and one.understands.lists(name) })
