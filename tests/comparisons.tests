@@ -320,3 +320,31 @@ test "a new break withholds every notice, and an old one all but that for a drop
     Mended: none
     """
 }
+
+test "text that becomes an enumeration loses the listed values that it lacks" {
+  var registry = Registry()
+  registry.declare("mailer", [reads("status", :values_or_other(["paid", "refunded", "held"]))])
+  registry.declare("billing", [reads("status", :values(["paid", "refunded"]))])
+  registry.declare("ledger", [reads("status", :values(["paid", "refunded", "returned"]))])
+  registry.declare("audit", [reads("status", :text)])
+  comparison = compared(
+    registry,
+    [required("status", :text)],
+    [required("status", :values(["paid", "returned"]))],
+  )
+
+  expect comparison.is_safe()
+  expect "{comparison}" == """
+    Changes:
+      status: type changed from text to an enumeration
+    New breaks: none
+    Newly affected:
+      status: billing would no longer get refunded
+      status: ledger would no longer get refunded
+      status: mailer would no longer get held, refunded
+    Already broken:
+      status: billing has no fallback for returned
+    Mended:
+      status: ledger
+    """
+}

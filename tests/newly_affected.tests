@@ -50,6 +50,21 @@ test "a consumer whose breaks there are all old is told of a dropped value or ca
     == [:no_longer_gets(["a"])]
 }
 
+test "only the change from text to an enumeration loses a listed value" {
+  declared = [reads(".", :values_or_other(["a", "b"]))]
+  expect told(declared, :text, :values(["a"])) == [:no_longer_gets(["b"])]
+
+  other: Shape = each(:anything, :integer, :variant([case("a"), case("b")]))
+  expect told(declared, other, :values(["a"])) == []
+  expect told(declared, :values(["a", "b"]), other) == []
+}
+
+test "no change of type loses a listed case" {
+  declared = [reads(".", :cases_or_other(["a", "b"]))]
+  expect told(declared, :text, :values(["a"])) == []
+  expect told(declared, each(:anything, :text, :values(["a", "b"])), :variant([case("a")])) == []
+}
+
 test "the notices are those that the model gives" {
   var rng = random.new(11), seen = List<List<Notice>>()
   for _ in 0..3000 {
