@@ -197,7 +197,7 @@ pub proof fn nobody_silently_loses_a_name_that_it_lists(
   name: Text,
 ) {
   require registry.reads_of(consumer).has(one), one.understands.lists(name)
-  require proposed.differs(current, one.path, :drops(name))
+  require proposed.stops_sending(current, one.path, name)
 
   claim if registry.compare(current, proposed) returns comparison {
     comparison.tells_of_lost_name(one.path, consumer, name)

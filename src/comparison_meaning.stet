@@ -33,6 +33,15 @@ pub spec fn Slot.differs(self, was: Slot, difference: Difference) -> Bool {
   }
 }
 
+// The name is dropped, or is left out when text, which could have been any value, becomes an
+// enumeration.
+pub spec fn Schema.stops_sending(self, current: Schema, path: FieldPath, name: Text) -> Bool {
+  was = current.slots.get(path) else return false
+  now = @slots.get(path) else return false
+  now.differs(was, :drops(name))
+    or (now.differs(was, :type_changed(:text, :enumeration)) and not now.kind.has_name(name))
+}
+
 // The consumers that are named beside a change, or none if that change isn't listed.
 pub spec fn line_for(
   changes: Map<FieldPath, Map<Difference, List<Text>>>,

@@ -3,7 +3,7 @@ import random
 import ./findings { expected_notices }
 import ./model { Team, failures, registry_of }
 import ./orders { consumers, current }
-import ./worlds { alphabet, parts, positions, random_shape, random_world }
+import ./worlds { alphabet, parts, positions, random_shape, random_world, shape_at }
 
 test "the report lists all that's free to change" {
   expect consumers().check(current()).free.map((path, changes) => ("{path}", changes)) == [
@@ -174,12 +174,6 @@ test "a removal names just the consumers that would go without the field" {
   // Both sorts of removal have to come up for this test to show much.
   expect seen.any(impact => impact.still_read_by.size > 1 and impact.breaks.is_empty())
   expect seen.any(impact => impact.still_read_by.size > 1 and not impact.breaks.is_empty())
-}
-
-fn shape_at(shape: Shape, steps: [Step]) -> Shape {
-  [step, ..] = steps else return shape
-  (_, inner) = parts(shape).first_where(part => part.0 == step) else panic("no such position")
-  shape_at(inner, steps[1..])
 }
 
 // A new field or case may have a name that some team knows, or one that none does.

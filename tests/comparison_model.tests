@@ -3,7 +3,7 @@
 import fieldneeds { Difference, FieldPath, Notice, Reason, Shape, Step, TypeName }
 import ./findings { Findings, expected_breaks, expected_notices }
 import ./model { Team, failures }
-import ./worlds { Proposal, parts }
+import ./worlds { Proposal, alphabet, parts, shape_at }
 
 pub type Line = (FieldPath, Difference)
 
@@ -183,6 +183,16 @@ fn only_lists(team: Team, steps: [Step], name: Text) -> Bool {
     })
 }
 
+// Text could have been any name that a team lists.
+fn names_lost_by(line: Line, proposed: Shape) -> List<Text> {
+  match line.1 {
+    :drops(name) => [name]
+    :type_changed(:text, :enumeration) =>
+      alphabet.filter(name => not names_of(shape_at(proposed, line.0.steps)).has(name))
+    else => []
+  }
+}
+
 pub fn expected_newly_affected(given: Proposal) -> Findings<Notice> {
   before = expected_notices(given.teams, given.current)
   differences = expected_differences(given.current, given.proposed)
@@ -211,12 +221,9 @@ pub fn expected_newly_affected(given: Proposal) -> Findings<Notice> {
   breaks = expected_breaks(given.teams, given.proposed)
   new_breaks = expected_part(given, wants_old: false)
   for path, lines in differences.group_by(line => line.0) {
+    lost = lines.flat_map(line => names_lost_by(line, given.proposed))
     for team in given.teams {
-      names = lines.filter_map(line => match line.1 {
-        :drops(name) if only_lists(team, path.steps, name) => some(name)
-        else => none
-      })
-
+      names = lost.filter(name => only_lists(team, path.steps, name))
       has_new_break = not findings_at(new_breaks, path.steps, team.name).is_empty()
       has_wrong_type =
         findings_at(breaks, path.steps, team.name).any(reason => reason is :wrong_kind(_, _))

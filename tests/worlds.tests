@@ -156,6 +156,12 @@ pub fn parts(shape: Shape) -> List<(Step, Shape)> {
   }
 }
 
+pub fn shape_at(shape: Shape, steps: [Step]) -> Shape {
+  [step, ..] = steps else return shape
+  (_, inner) = parts(shape).first_where(part => part.0 == step) else panic("no such position")
+  shape_at(inner, steps[1..])
+}
+
 // The steps to each position in a shape, in the order that they're written.
 pub fn positions(shape: Shape) -> List<List<Step>> {
   var found: List<List<Step>> = [[]]
