@@ -21,7 +21,7 @@ None.
 15. That ending only shortens a report's text. `free` and `still_read_by` still have the positions inside the field.
 16. A consumer that was told that it would fall back for any unknown text is never newly said to fall back at that position.
 17. No change inside a field whose line ends in "any change inside it" breaks anybody, including a new field or a new case.
-18. A consumer that lists a name which is dropped is told of that loss, unless it has a new break or the wrong type there.
+18. A consumer that lists a name which is dropped, or left out when text becomes an enumeration, is told of that loss, unless it has a new break or the wrong type there.
 
 ## Other rules
 - `check` judges a schema by itself, so a consumer that was already broken is reported again. Only `compare` tells new breaks from old.
@@ -42,7 +42,8 @@ None.
 - A printed name has its control characters, line breaks and direction marks escaped, as in JSON.
 - The text of a report or a comparison is sorted, so it doesn't depend on the order of the declarations.
 - A break's words don't have the names in a wrong type. So a consumer that needs an integer and gets an enumeration has no new break when that gains a value. One wrong type in place of another is a new break, unless it's a narrowing.
-- Where a type changes to an enumeration or a variant, that change is the cause of a new break for a name. No names are gained or dropped there, so nobody "would no longer get" one.
+- Where a type changes to an enumeration or a variant, that change is the cause of a new break for a name. No names are gained or dropped there.
+- Only a consumer's breaks under the proposed schema can withhold "would no longer get". Reads that contradict each other count as the wrong type, even two lists of values with none in common.
 - A fallback name is old if any of the consumer's notices at that position had it, or was for any unknown text. Each new notice keeps its own list of names, and two that are left with the same names are given once.
 - A consumer that broke at a position had no notice there in the current schema's report. So once it's mended, any notice that it has there is new.
 - Mended has a line for each consumer at each position.

@@ -125,7 +125,7 @@ Narrowing never breaks anyone, so it isn't listed: requiring a field, or droppin
 A Comparison prints as above. `is_safe()` is true when it has no new break, and it has five maps by path:
 - `changes` has each Difference, whether or not anybody reads it, with the consumers that it breaks, in order of name. It's one of `added`, `removed`, `made_optional`, `made_required`, `type_changed(was, now)`, and `gains(name)` or `drops(name)` for a value or a case. Nothing more is listed for or inside what was added, removed, gained or dropped, nor inside a changed type. Order is no difference, and a rename is two.
 - `new_breaks` and `already_broken` divide the proposed schema's `breaks` between them. Names with no fallback are taken one at a time, so one line may be split.
-- `newly_affected` has the proposed schema's notices that the consumer didn't have at that position before, again one name at a time. One that would fall back for any unknown text isn't newly affected when that text becomes an enumeration, since those values already went to its fallback. It also has `no_longer_gets(names)`, as in `status: mailer would no longer get refunded`, for dropped names that a consumer lists, with or without a fallback. That leaves out a case that it reads or reads inside, which has its own notice. It's the only notice that a consumer can get where it breaks: it does if its breaks there are all old, and none is for the wrong type.
+- `newly_affected` has the proposed schema's notices that the consumer didn't have at that position before, again one name at a time. One that would fall back for any unknown text isn't newly said to fall back when that text becomes an enumeration, since those values already went to its fallback. It also has `no_longer_gets(names)`, as in `status: mailer would no longer get refunded`, for names that a consumer lists, with or without a fallback, and that are dropped, or left out when text becomes an enumeration. No other change of type gives it. That leaves out a case that it reads or reads inside, which has its own notice. It's the only notice that a consumer can get where it breaks: it does if its breaks there are all old, and none is for the wrong type.
 - `mended` has the consumers that broke there and no longer do, in order of name, unless they're now cut off from there.
 
 A consumer is *cut off* from everything inside a position where it breaks because that's never sent or has the wrong type. A break is old if any of these holds, and otherwise new:
@@ -175,8 +175,8 @@ About a comparison:
 - `changes` has each difference between the two schemas, and no others. Each new break has exactly one of them as its cause, and a change names just the consumers whose new breaks it causes, in order of name and once each.
 - `newly_affected` tells a consumer of these, and of nothing else:
   - Each loss that it has a notice for under the proposed schema, and had none for under the current one.
-  - Each dropped value or case that it lists, apart from a case that it reads or reads inside, wherever it has no new break and none for the wrong type.
-- A consumer that lists a dropped name is told of that loss by one of those two, unless it has a new break or the wrong type there.
+  - Each name that it lists and that's dropped, or left out when text becomes an enumeration, wherever it has no new break and none for the wrong type. That leaves out a case that it reads or reads inside.
+- A consumer that lists such a name is told of that loss by one of those two, unless it has a new break or the wrong type there.
 - A notice for any unknown text counts as one for every name. So a consumer that had one is never newly said to fall back at that position.
 - `mended` has just the consumers that broke at a position, no longer do and aren't cut off from it, in order of name and once each.
 
@@ -184,7 +184,7 @@ Each loop in the package ends, and none of its own indexes or sums can fail.
 
 ### Where the proofs stop
 - They start from Reads and Shapes that have already been built, and end at the values that a call returns. So they cover neither the text of a path nor that of a report or a comparison.
-- A change that adds no break can still cost a consumer data, and not every such loss has a notice. There's none for a field that goes from a record that's only read as `:anything`, nor for a listed value that's left out when text becomes an enumeration.
+- A change that adds no break can still cost a consumer data, and not every such loss has a notice. There's none for a field that goes from a record that's only read as `:anything`, nor for a listed name that's left out when `:anything` becomes an enumeration or a variant.
 - A safe comparison can make things worse for a consumer that's already broken. One that reads an `:anything` as an integer has no new break when that becomes text, though it can then read none of it.
 - A record is taken to have just the fields that its shape lists, and no nulls. So the proofs say nothing of a field that the producer still sends but has left out of the shape.
 - A comparison tells types apart by their names, such as "an integer" or "a record". That each type is given the right name is only tested.

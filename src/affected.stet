@@ -107,10 +107,11 @@ fn Notice.new_part(self, earlier: [Notice], old_names: Set<Text>) -> Notice? {
   if others.is_empty() { none } else { :falls_back(others) }
 }
 
-fn add_dropped_names(
+fn add_lost_names(
   edit notices: ByField<Notice>,
   consumers: Map<Text, List<Read>>,
-  changes: Map<FieldPath, Map<Difference, List<Text>>>,
+  current: Schema,
+  proposed: Schema,
   new_breaks: ByField<Reason>,
   old_breaks: ByField<Reason>,
 ) {
@@ -118,7 +119,7 @@ fn add_dropped_names(
     is_noted(notices, path, consumer, loss)
       == (is_noted(old notices, path, consumer, loss)
         or (hears_of_lost_names(new_breaks, old_breaks, path, consumer)
-          and misses(consumers.get(consumer) else [], changes, path, loss)))
+          and misses(consumers.get(consumer) else [], current, proposed, path, loss)))
   }
 
   for consumer, declared in consumers {
@@ -127,26 +128,26 @@ fn add_dropped_names(
         == (is_noted(old notices, at, name, loss)
           or (not _rest.has(name)
             and hears_of_lost_names(new_breaks, old_breaks, at, name)
-            and misses(consumers.get(name) else [], changes, at, loss)))
+            and misses(consumers.get(name) else [], current, proposed, at, loss)))
     }
 
-    dropped = dropped_names(declared, changes)
+    lost = lost_names(declared, current, proposed)
     spec before = notices
-    for path, names in dropped {
+    for path, names in lost {
       invariant every at: FieldPath, name: Text, loss: Loss {
         is_noted(notices, at, name, loss)
           == (is_noted(before, at, name, loss)
             or (name == consumer
               and not _rest.has(at)
               and hears_of_lost_names(new_breaks, old_breaks, at, name)
-              and misses(declared, changes, at, loss)))
+              and misses(declared, current, proposed, at, loss)))
       }
 
       if withholds_lost_names(new_breaks, old_breaks, path, consumer) { continue }
 
       notice = Notice.no_longer_gets(names.keys().sorted())
       prove every loss: Loss {
-        notice.tells_of(loss) == misses(declared, changes, path, loss)
+        notice.tells_of(loss) == misses(declared, current, proposed, path, loss)
       }
 
       add_notice(edit notices, path, consumer, notice)
@@ -170,44 +171,52 @@ fn withholds_lost_names(
 
 spec fn misses(
   declared: [Read],
-  changes: Map<FieldPath, Map<Difference, List<Text>>>,
+  current: Schema,
+  proposed: Schema,
   path: FieldPath,
   loss: Loss,
 ) -> Bool {
   loss is :dropped_name(name)
     and name.size <= Size.max_items()  // A proof's text can be longer than any real name.
-    and line_for(changes, path, :drops(name)) is not none
+    and proposed.stops_sending(current, path, name)
     and only_list(declared, path, name)
 }
 
-// The dropped names that a consumer lists at each position. A case that it reads, or reads inside,
-// has a notice of its own.
-fn dropped_names(
-  declared: [Read],
-  changes: Map<FieldPath, Map<Difference, List<Text>>>,
-) -> Map<FieldPath, Set<Text>> {
+// The names that a consumer lists at each position, and that would no longer be sent. A case that
+// it reads, or reads inside, has a notice of its own.
+fn lost_names(declared: [Read], current: Schema, proposed: Schema) -> Map<FieldPath, Set<Text>> {
   claim every path: FieldPath, name: Text {
     (result.get(path) is some(names) and names.has(name))
-      == misses(declared, changes, path, :dropped_name(name))
+      == misses(declared, current, proposed, path, :dropped_name(name))
   }
 
   entered = entered_cases(declared)
-  var dropped = Map<FieldPath, Set<Text>>()
+  var lost = Map<FieldPath, Set<Text>>()
   for at, one in declared {
     invariant every path: FieldPath, name: Text {
-      (dropped.get(path) is some(names) and names.has(name))
-        == (line_for(changes, path, :drops(name)) is not none
+      (lost.get(path) is some(names) and names.has(name))
+        == (proposed.stops_sending(current, path, name)
           and not is_entered(entered, path, :name(name))
           and any done in declared[..at] { done.path == path and done.understands.lists(name) })
     }
 
-    differences = changes.get(one.path) else continue
-    var names = one.understands.names().filter(name => differences.has(:drops(name)))
+    was = current.slots.get(one.path) else continue
+    now = proposed.slots.get(one.path) else continue
+    var names = one.understands.names().filter(name => is_lost(name, was.kind, now.kind))
     if entered.get(one.path) is some(cases) { names.retain(name => not cases.has(name)) }
-    if not names.is_empty() { dropped.get_or_insert(one.path, Set()).extend(names) }
+    if not names.is_empty() { lost.get_or_insert(one.path, Set()).extend(names) }
   }
 
-  dropped
+  lost
+}
+
+fn is_lost(name: Text, was: Kind, now: Kind) -> Bool {
+  match (was, now) {
+    (:values(before), :values(after)) | (:variant(before), :variant(after)) =>
+      before.has(name) and not after.has(name)
+    (:text, :values(after)) => not after.has(name)  // Text could have been any value.
+    else => false
+  }
 }
 
 // The values or cases that are listed, with or without a fallback.

@@ -11,7 +11,7 @@ pub data Comparison {
   changes: Map<FieldPath, Map<Difference, List<Text>>>,
   // The proposed schema's breaks that the proposal is to blame for.
   new_breaks: ByField<Reason>,
-  // Its notices that the consumer didn't have before, and the dropped names that a consumer lists.
+  // Its notices that the consumer didn't have before, and the listed names that a consumer loses.
   newly_affected: ByField<Notice>,
   // The rest of its breaks.
   already_broken: ByField<Reason>,
@@ -54,7 +54,7 @@ pub fn Registry.compare(self, current: Schema, proposed: Schema) -> Comparison {
 
   claim every path: FieldPath, consumer: Text, name: Text {
     is_noted(result.newly_affected, path, consumer, :dropped_name(name))
-      == (proposed.differs(current, path, :drops(name))
+      == (proposed.stops_sending(current, path, name)
         and only_list(@reads_of(consumer), path, name)
         and hears_of_lost_names(result.new_breaks, result.already_broken, path, consumer))
   }
@@ -94,12 +94,12 @@ pub fn Registry.compare(self, current: Schema, proposed: Schema) -> Comparison {
   }
 
   prove every path: FieldPath, consumer: Text, name: Text {
-    misses(@consumers.get(consumer) else [], changes, path, :dropped_name(name))
-      == (proposed.differs(current, path, :drops(name))
+    misses(@consumers.get(consumer) else [], current, proposed, path, :dropped_name(name))
+      == (proposed.stops_sending(current, path, name)
         and only_list(@reads_of(consumer), path, name))
   }
 
-  add_dropped_names(edit newly_affected, @consumers, changes, new_breaks, already_broken)
+  add_lost_names(edit newly_affected, @consumers, current, proposed, new_breaks, already_broken)
   mended = find_mended(@consumers, before.breaks, after.breaks)
   Comparison { changes, new_breaks, newly_affected, already_broken, mended }
 }

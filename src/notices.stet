@@ -7,7 +7,8 @@ part of fieldneeds
 
 // `never_sent` is for a field or a case that the consumer reads, and that the schema doesn't have.
 // `falls_back` has the values or cases that would go to its fallback, and `open_text` means that
-// any text could. Only a comparison gives `no_longer_gets`, for dropped names that it lists.
+// any text could. Only a comparison gives `no_longer_gets`, for names that it lists and that are
+// dropped, or left out when text becomes an enumeration.
 pub type Notice = never_sent | falls_back(List<Text>) | open_text | no_longer_gets(List<Text>)
 
 fn find_notices(
