@@ -149,11 +149,12 @@ test "a variant has no ending if a reader has no fallback for a new case" {
 }
 
 test "nor has it if a reader needs something of a case that isn't sent yet" {
+  line: Text = "payment: remove (still read by fraud), add variant (already read: wallet)"
   expect free_lines(only("fraud", [reads("payment?:wallet.id", :text)]), card_or_bank())
-    == ["payment: remove (still read by fraud), add variant"] + lines_inside_payment
+    == [line] + lines_inside_payment
 
   expect free_lines(only("fraud", [reads("payment?:wallet", :anything)]), card_or_bank())
-    == ["payment: remove (still read by fraud), add variant, any change inside it"]
+    == ["{line}, any change inside it"]
 }
 
 fn is_inside(path: FieldPath, outer: FieldPath) -> Bool {

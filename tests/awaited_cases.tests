@@ -1,0 +1,34 @@
+// The cases that somebody reads before they're sent, which "add variant" has to warn of.
+import fieldneeds { Registry, Schema, case, reads, required }
+import ./removals { free_lines }
+
+fn only_cards() -> Schema {
+  Schema(:record([required("payment", :variant([case("card", [required("last4", :text)])]))]))
+}
+
+fn waiting() -> Registry {
+  var registry = Registry()
+  registry.declare("fraud", [reads("payment:card.last4", :text), reads("payment:wallet.id", :text)])
+  registry.declare("tills", [
+    reads(`payment:"gift card".code?`, :text),
+    reads("payment:wallet", :anything),
+  ])
+
+  registry
+}
+
+test "the unsent cases that are read are named once each, and one that's only listed isn't" {
+  var registry = waiting()
+  line: Text = `payment: add variant (already read: "gift card", wallet)`
+  expect free_lines(registry, only_cards()) == [line]
+
+  registry.declare("audit", [reads("payment", :cases_or_other(["card", "cash"]))])
+  expect free_lines(registry, only_cards()) == [line]
+}
+
+test "an enumeration has no cases to wait for" {
+  var registry = Registry()
+  registry.declare("legacy", [reads("status:held", :anything)])
+  expect free_lines(registry, Schema(:record([required("status", :values(["paid"]))])))
+    == ["status: add variant"]
+}
