@@ -3,7 +3,10 @@ import random
 import ./findings { expected_notices }
 import ./model { Team, failures, registry_of }
 import ./orders { consumers, current }
-import ./worlds { alphabet, parts, positions, random_shape, random_world, shape_at }
+import ./removals { free_lines }
+import ./worlds {
+  alphabet, parts, positions, random_proposal, random_shape, random_world, shape_at,
+}
 
 test "the report lists all that's free to change" {
   expect consumers().check(current()).free.map((path, changes) => ("{path}", changes)) == [
@@ -229,4 +232,38 @@ test "a removable field is free inside just when no real change inside it breaks
 
   // Both answers have to be common for this test to show much.
   expect free_count > 100 and needed_count > 100
+}
+
+// The names that follow "add variant" in a line.
+fn warned_of(line: Str) -> List<Text> {
+  rest = line.cut_text("add variant (already read: ").1 else return []
+  rest.cut(')').0.split_text(", ").map(name => "{name}")
+}
+
+test "a new case that's called free breaks nobody, unless its line names it" {
+  var rng = random.new(13), harmful_count = 0
+  for _ in 0..5000 {
+    given = random_proposal(edit rng)  // Some of its reads are for cases that aren't sent yet.
+    before = failures(given.teams, given.current)
+    notices = expected_notices(given.teams, given.current)
+    for line in free_lines(registry_of(given.teams), Schema(given.current)) {
+      if not line.contains("add variant") { continue }
+
+      steps = FieldPath(line.cut_text(": ").0).steps
+      var awaited = List<Text>()
+      for wider in with_one_more_part(shape_at(given.current, steps)) {
+        [.., (:case(name), _)] = parts(wider) else panic("a variant's new part is a case")
+        if notices.has(FieldPath { steps: steps + [:case(name)] }) { awaited.push(name) }
+
+        after = changed(given.current, steps, :change_type, wider) else panic("any type can change")
+        if before.has_all(failures(given.teams, after)) { continue }
+        expect warned_of(line).has(name)
+        harmful_count += 1
+      }
+
+      expect warned_of(line) == awaited
+    }
+  }
+
+  expect harmful_count > 20  // New cases have to break somebody for this test to show much.
 }
