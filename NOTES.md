@@ -25,7 +25,7 @@ None.
 
 ## Other rules
 - `check` judges a schema by itself, so a consumer that was already broken is reported again. Only `compare` tells new breaks from old.
-- Until a case is sent, `add_variant` can be free at its variant, even if a consumer already reads inside that case.
+- Until a case is sent, `add_variant` can be free at its variant, even if a consumer already reads inside that case. The case is then named as already read, even if that consumer is broken at the variant or cut off from it.
 - A need inside a field keeps the ending off its line, even if that consumer is already broken there. A read that takes the field itself for the wrong type never gets inside, so it only keeps the ending off a variant, and only by keeping "add variant" off its line.
 - What a consumer understands is a type, or the names in an enumeration or a variant. Ranges of numbers and formats of text can't be declared.
 - Null is the same as absent. So a consumer that tolerates absence is taken to tolerate null, and a null item in a list or a map can only be described as `:anything`.

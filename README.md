@@ -112,11 +112,12 @@ Describe a field that may be null as `optional`. Each case's fields are its own,
 | `registry.impacts(schema)` | Lists each change that could be made to the schema, with the consumers that it `breaks`. A removal also has `still_read_by`: those that read the field, or anything inside it, and can do without it, in order of name. |
 | `schema.violations(path, promise)` | Says how a schema fails to keep one promise. |
 
-A Report prints as above, and has `is_safe()`, `broken_consumers()`, four maps by path and a set of paths:
+A Report prints as above, and has `is_safe()`, `broken_consumers()`, five maps by path and a set of paths:
 - `breaks` has the consumers that break there, and why.
 - `notices` has those that cope, but never get a field that they read or a case that they read inside, or would use their fallback. A case that a consumer reads, or reads inside, never goes to its fallback. Look here for a rename that would silently lose data. A value or a case that a consumer only lists can be dropped with no notice here, but a comparison gives one.
 - `free` has the changes that break nobody, out of `remove`, `make_optional`, `change_type`, `allow_fractions` and `add_variant`. That includes removing a field whose readers can all do without it.
 - `still_read_by` names those readers, in order of name, for each field that's free to remove and has any. They would silently lose the field. Reading anything inside it counts, but reading a record around it as `:anything` doesn't.
+- `already_read` has, for each variant where `add_variant` is free, any cases that aren't sent but that some consumer reads or reads inside, in order of name. They're printed as in `add variant (already read: wallet)`, since adding one of those can still break its reader. A name that's only listed doesn't count.
 - `free_inside` has each field that's free to remove and has a position inside it, unless a consumer needs something inside it, even of a field or a case that isn't sent yet. For a variant, `add_variant` has to be free too. Its line ends in "any change inside it", and the positions inside it get no lines, though `free` and `still_read_by` have them. With a read of `discount?.percent` as an integer, `discount` is free to remove, but changing `percent` would break the reader. So that line has no such ending, and those inside it are printed.
 
 Narrowing never breaks anyone, so it isn't listed: requiring a field, or dropping a value or a case. A new field is safe under any name that nobody reads yet, and so is a new case where `add_variant` is free. If someone already reads that name, `check` the schema that has it.
@@ -157,6 +158,7 @@ About the five kinds of change:
 - If making one adds a break for a consumer, `impacts` names that consumer. The exception is adding a case that the consumer already reads inside.
 - Each consumer that it names is broken by the worst form of that change. For `change_type` that's a change to `:anything`, and for `add_variant` it's a name that the consumer doesn't know. A milder change may break fewer.
 - `free` has just the changes for which `impacts` names nobody. Making one adds no break, again unless it adds a case that somebody already reads inside.
+- `already_read` has just the unsent cases that somebody reads or reads inside, at each variant where `add_variant` is free, in order of name and once each. Adding any other case there adds no break.
 - A removal's `still_read_by` has just the consumers that would get a notice that they never get that field, once it was removed. They're in order of name, once each, and none is a consumer that it breaks. A report has these names for its free removals, and for nothing else.
 
 About "any change inside it":

@@ -111,6 +111,30 @@ pub proof fn a_free_change_breaks_nobody(
   }
 }
 
+pub proof fn a_free_case_breaks_nobody_unless_it_is_named(
+  registry: Registry,
+  before: Schema,
+  after: Schema,
+  position: FieldPath,
+  name: Text,
+  path: FieldPath,
+  consumer: Text,
+) {
+  require before.lacks_case(position, name), after.makes(:add_variant, before, position, name)
+
+  claim if is_listed(registry.check(before).free, position, :add_variant)
+      and not is_named(registry.check(before).already_read, position, name)
+      and registry.check(after).blames(path, consumer) {
+    registry.check(before).blames(path, consumer)
+  }
+
+  if not anybody_enters(registry.consumers, position, name) {
+    a_free_change_breaks_nobody(
+      registry, before, after, position, :add_variant, name, path, consumer,
+    )
+  }
+}
+
 proof fn free_change_for_one_read(
   one: Read,
   before: Schema,

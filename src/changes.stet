@@ -180,6 +180,59 @@ fn find_still_read(
   still_read
 }
 
+fn find_already_read(
+  consumers: Map<Text, List<Read>>,
+  schema: Schema,
+  free: Map<FieldPath, List<Change>>,
+) -> Map<FieldPath, List<Text>> {
+  claim every _, cases in result { is_ascending(cases) and not cases.is_empty() }
+  claim every path: FieldPath, name: Text {
+    is_named(result, path, name)
+      == (is_listed(free, path, :add_variant)
+        and schema.lacks_case(path, name)
+        and anybody_enters(consumers, path, name))
+  }
+
+  var entered = Map<FieldPath, Set<Text>>()
+  for _, declared in consumers {
+    invariant every at: FieldPath, name: Text {
+      is_entered(entered, at, :name(name)) == any consumer, done in consumers {
+        not _rest.has(consumer) and handles_itself(done, at, :name(name))
+      }
+    }
+
+    add_entered_cases(edit entered, declared)
+  }
+
+  var already_read = Map<FieldPath, List<Text>>()
+  for path, cases in entered {
+    invariant every at: FieldPath, name: Text {
+      is_named(already_read, at, name)
+        == (not _rest.has(at)
+          and is_listed(free, at, :add_variant)
+          and schema.lacks_case(at, name)
+          and is_entered(entered, at, :name(name)))
+    }
+
+    changes = free.get(path) else continue
+    unsent = schema.unsent_cases(path, cases)
+    if changes.has(:add_variant) and not unsent.is_empty() { already_read[path] = unsent }
+  }
+
+  already_read
+}
+
+fn Schema.unsent_cases(self, path: FieldPath, cases: Set<Text>) -> List<Text> {
+  claim is_ascending(result)
+  claim every name: Text {
+    result.has(name) == (cases.has(name) and @lacks_case(path, name))
+  }
+
+  slot = @slots.get(path) else return []
+  :variant(sent) = slot.kind else return []
+  cases.difference(sent).into_list().sorted()
+}
+
 fn find_free_inside(
   needs: Map<FieldPath, Map<Text, Promise>>,
   schema: Schema,

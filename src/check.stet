@@ -22,6 +22,9 @@ pub data Report {
   still_read_by: Map<FieldPath, List<Text>> = Map(),
   // The fields that are free to remove and have positions inside, where any change is free too.
   free_inside: Set<FieldPath> = Set(),
+  // For each variant that's free to gain a case, the cases that it lacks and that somebody reads or
+  // reads inside, in order of name, if there are any.
+  already_read: Map<FieldPath, List<Text>> = Map(),
 }
 
 pub fn Report.is_safe(self) -> Bool { @breaks.is_empty() }
@@ -83,6 +86,14 @@ pub fn Registry.check(self, proposed: Schema) -> Report {
         and not @relies_on_child_of(proposed, field))
   }
 
+  claim every _, cases in result.already_read { is_ascending(cases) and not cases.is_empty() }
+  claim every path: FieldPath, name: Text {
+    is_named(result.already_read, path, name)
+      == (is_listed(result.free, path, :add_variant)
+        and proposed.lacks_case(path, name)
+        and anybody_enters(@consumers, path, name))
+  }
+
   needs = @needs()
   proof needs_decide_who_withstands(self, needs)
   proof needs_decide_who_remains(self, needs)
@@ -94,7 +105,8 @@ pub fn Registry.check(self, proposed: Schema) -> Report {
   free = find_free(needs, proposed)
   still_read_by = find_still_read(needs, free)
   free_inside = find_free_inside(needs, proposed, free)
-  Report { breaks, notices, free, still_read_by, free_inside }
+  already_read = find_already_read(@consumers, proposed, free)
+  Report { breaks, notices, free, still_read_by, free_inside, already_read }
 }
 
 fn find_breaks(

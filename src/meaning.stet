@@ -219,6 +219,17 @@ pub spec fn Schema.sends_variant_at(self, path: FieldPath) -> Bool {
   @slots.get(path) is some(slot) and slot.kind is :variant(_)
 }
 
+pub spec fn Schema.lacks_case(self, path: FieldPath, name: Text) -> Bool {
+  @slots.get(path) is some(slot) and slot.kind is :variant(sent) and not sent.has(name)
+}
+
+// Some consumer reads the case `name` of the variant at `path`, or reads inside it.
+pub spec fn anybody_enters(consumers: Map<Text, List<Read>>, path: FieldPath, name: Text) -> Bool {
+  any _, declared in consumers {
+    any one in declared { one.path.enters(path, name) }
+  }
+}
+
 // If there's a variant at this position, it's free to gain a case.
 pub spec fn is_open_to_cases(
   free: Map<FieldPath, List<Change>>,

@@ -60,6 +60,16 @@ fn entered_cases(declared: [Read]) -> Map<FieldPath, Set<Text>> {
   }
 
   var entered = Map<FieldPath, Set<Text>>()
+  add_entered_cases(edit entered, declared)
+  entered
+}
+
+fn add_entered_cases(edit entered: Map<FieldPath, Set<Text>>, declared: [Read]) {
+  claim every path: FieldPath, loss: Loss {
+    is_entered(entered, path, loss)
+      == (is_entered(old entered, path, loss) or handles_itself(declared, path, loss))
+  }
+
   for one in declared {
     spec before = entered
     for depth, step in one.path.steps {
@@ -74,8 +84,6 @@ fn entered_cases(declared: [Read]) -> Map<FieldPath, Set<Text>> {
       }
     }
   }
-
-  entered
 }
 
 spec fn is_entered(entered: Map<FieldPath, Set<Text>>, path: FieldPath, loss: Loss) -> Bool {

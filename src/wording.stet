@@ -121,6 +121,8 @@ fn Report.free_line(self, path: FieldPath, changes: [Change]) -> Text {
   described = changes.map(change => {
     if change is :remove and @still_read_by.get(path) is some(readers) {
       "{change} (still read by {listed(readers)})"
+    } else if change is :add_variant and @already_read.get(path) is some(cases) {
+      "{change} (already read: {listed(cases)})"
     } else {
       "{change}"
     }

@@ -26,6 +26,15 @@ test "the unsent cases that are read are named once each, and one that's only li
   expect free_lines(registry, only_cards()) == [line]
 }
 
+test "a caller gets the names as values, wherever a new case is free" {
+  var registry = waiting()
+  expect registry.check(only_cards()).already_read.map((path, cases) => ("{path}", cases))
+    == [("payment", ["gift card", "wallet"])]
+
+  registry.declare("billing", [reads("payment", :cases(["card"]))])
+  expect registry.check(only_cards()).already_read.is_empty()
+}
+
 test "an enumeration has no cases to wait for" {
   var registry = Registry()
   registry.declare("legacy", [reads("status:held", :anything)])

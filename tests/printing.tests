@@ -8,6 +8,7 @@ fn lines_with(name: Str) -> List<Text> {
   var registry = Registry()
   registry.declare(name, [
     reads("{quoted}:{quoted}", :boolean),
+    reads("{quoted}:{json.quote("unsent {name}")}", :boolean),
     reads("sent", :values(["other {name}"])),
     reads("spare", :values_or_other([])),
     reads("extra?", :text),
