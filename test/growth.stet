@@ -5,12 +5,14 @@ import unix
 
 const small_size = 125
 const times_larger = 64
+const few_names = 13  // There are more ways to choose among these than a large input has reads.
 
 // A large input may miss the cache more often. Quadratic work would be `times_larger` times slower.
 const allowed_slowdown = 8
 
 // What the producer has many of, and how one read lists them all. The reads can do without
-// `spare_fields` and `spare_records`, and all share the `one_spare_field`.
+// `spare_fields` and `spare_records`, and all share the `one_spare_field`. The last two have few
+// names, but each read knows a different choice of them, and so has a notice of its own.
 type Subject =
   | fields
   | spare_fields
@@ -20,6 +22,8 @@ type Subject =
   | values_or_other
   | cases
   | cases_or_other
+  | value_fallbacks
+  | case_fallbacks
 
 // Whether the reads all belong to one consumer, or each to its own.
 type Readers = one_consumer | many_consumers
@@ -42,37 +46,51 @@ type Call =
 data World { shape: Shape, bare: Shape, registry: Registry }
 data TooSlow { count: Int }
 
-// The producer has `size` names at one position. One read lists them, and `size` more pass by.
+// The names whose bits are set in `choice`.
+fn chosen(names: [Text], choice: Int) -> List<Text> {
+  var kept = List<Text>()
+  for at, name in names {
+    if (choice >> at) % 2 == 1 { kept.push(name) }
+  }
+
+  kept
+}
+
+// The producer has some names at one position. One read lists them, and `size` more pass by.
 fn world(subject: Subject, readers: Readers, order: Order, size: Size) -> World {
-  names = List.filled_by(size, at => "name{at}")
+  name_count = if subject is :value_fallbacks | :case_fallbacks { few_names } else { size }
+  names = List.filled_by(name_count, at => "name{at}")
   shape: Shape = match subject {
     :fields | :spare_fields | :one_spare_field => :record(names.map(name => required(name, :text)))
     :spare_records => :record(names.map(name => required(name, :record([required("id", :text)]))))
-    :values | :values_or_other => :values(names)
-    :cases | :cases_or_other => :variant(names.map(name => case(name, [required("id", :text)])))
+    :values | :values_or_other | :value_fallbacks => :values(names)
+    :cases | :cases_or_other | :case_fallbacks =>
+      :variant(names.map(name => case(name, [required("id", :text)])))
   }
 
   bare: Shape = match subject {
     :fields | :spare_fields | :spare_records | :one_spare_field => :record([])
-    :values | :values_or_other => :values(["other"])
-    :cases | :cases_or_other => :variant([case("other")])
+    :values | :values_or_other | :value_fallbacks => :values(["other"])
+    :cases | :cases_or_other | :case_fallbacks => :variant([case("other")])
   }
 
   listing: Understands = match subject {
     :fields | :spare_fields | :spare_records | :one_spare_field => :anything
     :values => :values(names)
-    :values_or_other => :values_or_other(names)
+    :values_or_other | :value_fallbacks => :values_or_other(names)
     :cases => :cases(names)
-    :cases_or_other => :cases_or_other(names)
+    :cases_or_other | :case_fallbacks => :cases_or_other(names)
   }
 
-  var declared: List<Read> = names.map(name => match subject {
-    :fields => reads(name, :integer)  // These all break, so the report is long too.
-    :spare_fields => reads("{name}?", :text)
-    :spare_records => reads("{name}?", :anything)  // Each has one line, for all that's in it.
+  var declared: List<Read> = List.filled_by(size, at => match subject {
+    :fields => reads(names[at], :integer)  // These all break, so the report is long too.
+    :spare_fields => reads("{names[at]}?", :text)
+    :spare_records => reads("{names[at]}?", :anything)  // Each has one line, for all that's in it.
     :one_spare_field => reads("name0?", :text)
     :values | :values_or_other => reads(".", :text)
-    :cases | :cases_or_other => reads(":{name}.id", :text)
+    :cases | :cases_or_other => reads(":{names[at]}.id", :text)
+    :value_fallbacks => reads(".", :values_or_other(chosen(names, at)))
+    :case_fallbacks => reads(".", :cases_or_other(chosen(names, at)))
   })
 
   declared.insert(if order is :list_first { 0 } else { size }, reads(".", listing))
