@@ -201,4 +201,4 @@ Each loop in the package ends, and none of its own indexes or sums can fail.
 - The order of slots, impacts and `owed_to`, that no impact, reason or notice is repeated, that none is left with no names, and which names share a notice.
 - All wording, including what an InvalidSchema says, that the text of a report or a comparison doesn't depend on the order of the declarations, and that no name can put a control character or a line break in it.
 - Size: test/large.stet runs 20,000 fields against 200,000 reads, and a record that is nested 500 deep. Measured by hand, that takes under five seconds and 300 MB, with its comparisons and printed reports. Depth has no set limit, but memory grows with its square, to 3 GB for one path of 8,000 steps. So limit the length of a path that comes from someone you don't trust.
-- Speed: test/growth.stet checks that the time to build a Schema, ask about it, print a report or compare two schemas grows in step with the number of fields, names, reads and consumers. A report can still be far larger than its input, since each break or notice has its own list of names. A comparison makes both schemas' reports, so it takes about twice as long as those two together, even if little of them is new.
+- Speed: test/growth.stet checks that the time to build a Schema, ask about it, print a report or compare two schemas grows in step with the number of fields, names, reads, notices and consumers. test/fallbacks.stet checks that 5,000 fallback reads of an enumeration of 5,000 values take about as long for one consumer as for 5,000. Measured by hand, a comparison or a printed report of those takes about three seconds. A report can still be far larger than its input, since each break or notice has its own list of names. A comparison makes both schemas' reports, so it takes about twice as long as those two together, even if little of them is new.

@@ -38,36 +38,35 @@ fn find_new_notices(before: ByField<Notice>, after: ByField<Notice>) -> ByField<
         tell_of(earlier, loss) == is_noted(before, path, consumer, loss)
       }
 
-      add_new_parts(edit new_notices, path, consumer, notices, earlier)
+      parts = new_parts(notices, earlier)
+      if not parts.is_empty() { add_notices(edit new_notices, path, consumer, parts) }
     }
   }
 
   new_notices
 }
 
-fn add_new_parts(
-  edit new_notices: ByField<Notice>,
-  path: FieldPath,
-  consumer: Text,
-  notices: [Notice],
-  earlier: [Notice],
-) {
+// Two notices that are left with the same names give one part.
+fn new_parts(notices: [Notice], earlier: [Notice]) -> List<Notice> {
   proved require every name: Text { not tell_of(earlier, :dropped_name(name)) }
 
-  claim every at: FieldPath, name: Text, loss: Loss {
-    is_noted(new_notices, at, name, loss)
-      == (is_noted(old new_notices, at, name, loss)
-        or (at == path
-          and name == consumer
-          and tell_of(notices, loss)
-          and not cover(earlier, loss)))
+  claim every loss: Loss {
+    tell_of(result, loss) == (tell_of(notices, loss) and not cover(earlier, loss))
   }
 
   old_names = fallback_names(earlier)
-  for notice in notices {
-    part = notice.new_part(earlier, old_names) else continue
-    add_notice(edit new_notices, path, consumer, part)
+  was_open_text = earlier.has(:open_text)
+  var parts = Set<Notice>()
+  for at, notice in notices {
+    invariant every loss: Loss {
+      (any part in parts { part.tells_of(loss) })
+        == (tell_of(notices[..at], loss) and not cover(earlier, loss))
+    }
+
+    if notice.new_part(earlier, old_names, was_open_text) is some(part) { parts.put(part) }
   }
+
+  parts.into_list()
 }
 
 spec fn tell_of(notices: [Notice], loss: Loss) -> Bool {
@@ -90,7 +89,8 @@ fn fallback_names(notices: [Notice]) -> Set<Text> {
 }
 
 // `old_names` has the fallback names of the `earlier` notices, which are taken one at a time.
-fn Notice.new_part(self, earlier: [Notice], old_names: Set<Text>) -> Notice? {
+fn Notice.new_part(self, earlier: [Notice], old_names: Set<Text>, was_open_text: Bool) -> Notice? {
+  proved require was_open_text == earlier.has(:open_text)
   proved require every name: Text {
     old_names.has(name) == tell_of(earlier, :name(name))
       and not tell_of(earlier, :dropped_name(name))
@@ -101,7 +101,7 @@ fn Notice.new_part(self, earlier: [Notice], old_names: Set<Text>) -> Notice? {
   }
 
   :falls_back(names) = self else return if earlier.has(self) { none } else { self }
-  if earlier.has(:open_text) { return none }  // These names already went to the fallback, as text.
+  if was_open_text { return none }  // These names already went to the fallback, as text.
 
   others = names.filter(name => not old_names.has(name))
   if others.is_empty() { none } else { :falls_back(others) }
@@ -150,7 +150,7 @@ fn add_lost_names(
         notice.tells_of(loss) == misses(declared, current, proposed, path, loss)
       }
 
-      add_notice(edit notices, path, consumer, notice)
+      add_notices(edit notices, path, consumer, [notice])
     }
   }
 }

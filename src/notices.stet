@@ -31,25 +31,45 @@ fn find_notices(
           and loses(consumers.get(name) else [], loss, schema, path))
     }
 
-    entered = entered_cases(declared)
-    spec before = notices
-    for at, one in declared {
-      invariant every path: FieldPath, name: Text, loss: Loss {
-        is_noted(notices, path, name, loss)
-          == (is_noted(before, path, name, loss)
-            or (name == consumer
-              and entry_at(breaks, path, name) is none
-              and not is_entered(entered, path, loss)
-              and any done in declared[..at] { done.suffers(loss, schema, path) }))
-      }
-
-      (path, notice) = one.notice(schema, entered) else continue
-      if breaks.get(path) is some(broken) and broken.has(consumer) { continue }
-      add_notice(edit notices, path, consumer, notice)
-    }
+    add_consumer(edit notices, consumer, distinct_notices(consumer, declared, schema, breaks))
   }
 
   notices
+}
+
+// Several reads can give the same notice. A consumer may have thousands of notices at a position,
+// so a Set finds the repeats.
+fn distinct_notices(
+  consumer: Text,
+  declared: [Read],
+  schema: Schema,
+  breaks: ByField<Reason>,
+) -> Map<FieldPath, Set<Notice>> {
+  claim every path: FieldPath, loss: Loss {
+    is_told(result, path, loss)
+      == (entry_at(breaks, path, consumer) is none and loses(declared, loss, schema, path))
+  }
+
+  entered = entered_cases(declared)
+  var found = Map<FieldPath, Set<Notice>>()
+  for at, one in declared {
+    invariant every path: FieldPath, loss: Loss {
+      is_told(found, path, loss)
+        == (entry_at(breaks, path, consumer) is none
+          and not is_entered(entered, path, loss)
+          and any done in declared[..at] { done.suffers(loss, schema, path) })
+    }
+
+    (path, notice) = one.notice(schema, entered) else continue
+    if breaks.get(path) is some(broken) and broken.has(consumer) { continue }
+    found.get_or_insert(path, Set()).put(notice)
+  }
+
+  found
+}
+
+spec fn is_told(found: Map<FieldPath, Set<Notice>>, path: FieldPath, loss: Loss) -> Bool {
+  found.get(path) is some(notices) and any notice in notices { notice.tells_of(loss) }
 }
 
 // For each variant, the cases that a consumer reads or reads inside. It handles those itself, so
@@ -90,19 +110,46 @@ spec fn is_entered(entered: Map<FieldPath, Set<Text>>, path: FieldPath, loss: Lo
   loss is :name(name) and entered.get(path) is some(cases) and cases.has(name)
 }
 
-fn add_notice(
-  edit notices: Map<FieldPath, Map<Text, List<Notice>>>,
-  path: FieldPath,
+// The notices are moved, since they can be most of a report's memory.
+fn add_consumer(
+  edit notices: ByField<Notice>,
   consumer: Text,
-  notice: Notice,
+  take found: Map<FieldPath, Set<Notice>>,
 ) {
   claim every at: FieldPath, name: Text, loss: Loss {
     is_noted(notices, at, name, loss)
       == (is_noted(old notices, at, name, loss)
-        or (at == path and name == consumer and notice.tells_of(loss)))
+        or (name == consumer and is_told(old found, at, loss)))
   }
 
-  _ = notices.get_or_insert(path, Map()).get_or_insert(consumer, []).push_unique(notice)
+  pairs = found.into_list()
+  spec all_pairs = pairs
+  for done, (path, distinct) in take pairs {
+    invariant every at: FieldPath, name: Text, loss: Loss {
+      is_noted(notices, at, name, loss)
+        == (is_noted(old notices, at, name, loss)
+          or (name == consumer
+            and is_told(old found, at, loss)
+            and any pair in all_pairs[..done] { pair.0 == at }))
+    }
+
+    add_notices(edit notices, path, consumer, distinct.into_list())
+  }
+}
+
+fn add_notices(
+  edit notices: Map<FieldPath, Map<Text, List<Notice>>>,
+  path: FieldPath,
+  consumer: Text,
+  take more: List<Notice>,
+) {
+  claim every at: FieldPath, name: Text, loss: Loss {
+    is_noted(notices, at, name, loss)
+      == (is_noted(old notices, at, name, loss)
+        or (at == path and name == consumer and tell_of(old more, loss)))
+  }
+
+  notices.get_or_insert(path, Map()).get_or_insert(consumer, []).append(more)
 }
 
 // Follows this read as far as the schema lets it go.
