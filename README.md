@@ -136,6 +136,14 @@ A consumer is *cut off* from everything inside a position where it breaks becaus
 
 Each new break has one cause: the change at its position that its reason is about, or else the added field or gained case that it's at or inside.
 
+## Limits
+- A line that ends in "any change inside it" doesn't say who reads which inner field, though `still_read_by` does. And "make optional" names no readers, though they could then go without the field in every record.
+- A narrowing is safe, even if it leaves an already broken consumer nothing to read. One that reads an `:anything` as an integer has no new break when that becomes text.
+- A record that's read as `:anything` protects none of its fields, and its reader gets no notice when one is removed.
+- A consumer that's cut off protects nothing inside, so what it really uses there can be listed as free. A read of `labels.env?` takes a map for a record, so "labels.*: change type" is free.
+- Memory can grow with consumers times names, since each break or notice has its own list of names. Comparing an enumeration of 5,000 values for 5,000 reads with a fallback takes 2 GB, even if nothing changed.
+- Time can grow with the cube of the depth: a comparison takes about two minutes for a record that's 2,000 deep, with a read at each level. Memory grows with its square, to 3 GB for one path of 8,000 steps. Depth has no set limit, so limit the length of a path that comes from someone you don't trust.
+
 ## What's proved
 The rules are stated in laws/ and on the public functions, in terms that src/meaning.stet, src/shape_meaning.stet and src/comparison_meaning.stet define.
 
@@ -187,7 +195,7 @@ Each loop in the package ends, and none of its own indexes or sums can fail.
 ### Where the proofs stop
 - They start from Reads and Shapes that have already been built, and end at the values that a call returns. So they cover neither the text of a path nor that of a report or a comparison.
 - A change that adds no break can still cost a consumer data, and not every such loss has a notice. There's none for a field that goes from a record that's only read as `:anything`, nor for a listed name that's left out when `:anything` becomes an enumeration or a variant.
-- A safe comparison can make things worse for a consumer that's already broken. One that reads an `:anything` as an integer has no new break when that becomes text, though it can then read none of it.
+- A safe comparison can make things worse for a consumer that's already broken, as Limits says.
 - A record is taken to have just the fields that its shape lists, and no nulls. So the proofs say nothing of a field that the producer still sends but has left out of the shape.
 - A comparison tells types apart by their names, such as "an integer" or "a record". That each type is given the right name is only tested.
 - The proofs take a change to be a difference between two Schemas. That the matching edit to a Shape makes just that difference is only tested.
@@ -196,9 +204,9 @@ Each loop in the package ends, and none of its own indexes or sums can fail.
 
 ## What's only tested
 - Reading and printing paths, including which fields a `?` marks.
-- What a break for a wrong type says that the consumer needs, and that a record really fails at the very path that's reported. Breaks, notices, `impacts`, `free`, `free_inside` and each part of a comparison are compared on random schemas with models that make records and try to read them.
+- What a break for a wrong type says that the consumer needs, and that a record really fails at the very path that's reported. Breaks, notices, `impacts`, `free`, `free_inside`, the cases that are printed as already read and each part of a comparison are compared on random schemas with models that make records and try to read them.
 - That narrowing a schema, or adding a field that nobody reads, adds no break to a report.
 - The order of slots, impacts and `owed_to`, that no impact, reason or notice is repeated, that none is left with no names, and which names share a notice.
 - All wording, including what an InvalidSchema says, that the text of a report or a comparison doesn't depend on the order of the declarations, and that no name can put a control character or a line break in it.
-- Size: test/large.stet runs 20,000 fields against 200,000 reads, and a record that is nested 500 deep. Measured by hand, that takes under five seconds and 300 MB, with its comparisons and printed reports. Depth has no set limit, but memory grows with its square, to 3 GB for one path of 8,000 steps. So limit the length of a path that comes from someone you don't trust.
-- Speed: test/growth.stet checks that the time to build a Schema, ask about it, print a report or compare two schemas grows in step with the number of fields, names, reads, notices and consumers. test/fallbacks.stet checks that 5,000 fallback reads of an enumeration of 5,000 values take about as long for one consumer as for 5,000. Measured by hand, a comparison or a printed report of those takes about three seconds. A report can still be far larger than its input, since each break or notice has its own list of names. A comparison makes both schemas' reports, so it takes about twice as long as those two together, even if little of them is new.
+- Size: test/large.stet runs 20,000 fields against 200,000 reads, and a record that is nested 500 deep. Measured by hand, that takes under five seconds and 300 MB, with its comparisons and printed reports.
+- Speed: test/growth.stet checks that the time to build a Schema, ask about it, print a report or compare two schemas grows in step with the number of fields, names, reads, notices and consumers. test/fallbacks.stet checks that 5,000 fallback reads of an enumeration of 5,000 values take about as long for one consumer as for 5,000. Measured by hand, a comparison or a printed report of those takes about three seconds. A comparison makes both schemas' reports, so it takes about twice as long as those two together, even if little of them is new.
