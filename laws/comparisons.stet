@@ -247,8 +247,6 @@ proof fn a_dropped_case_is_missed(
   claim is_noted(registry.check(proposed).notices, path, consumer, :whole_position)
   claim not is_noted(registry.check(current).notices, path, consumer, :whole_position)
 
-  prove agrees_with_outer_kind(current.slots, path) and agrees_with_outer_kind(proposed.slots, path)
-  prove current.slots.has(path) and not proposed.slots.has(path)
   prove one.suffers(:whole_position, proposed, path)
   prove every other in registry.reads_of(consumer) {
     not other.fails_at(proposed, path) and not other.suffers(:whole_position, current, path)

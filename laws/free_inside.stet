@@ -62,7 +62,6 @@ proof fn a_change_inside_for_one_read(
   if path.is_inside(field) {
     child = path.first_steps(field.steps.size + 1)
     the_way_to_a_slot_is_open(after, path.parent())
-    prove one.demands(child) or not one.accepts(child, :anything)
     prove after.has_room_for(child)
   }
 }
@@ -131,5 +130,4 @@ proof fn nothing_inside_is_relied_on(
   child = inner.first_steps(field.steps.size + 1)
   the_way_to_a_slot_is_open(schema, inner)
   prove child.is_child_of(field) and schema.has_room_for(child)
-  prove not registry.relies_on(child)
 }

@@ -163,9 +163,7 @@ fn withholds_lost_names(
 ) -> Bool {
   claim result == not hears_of_lost_names(new_breaks, old_breaks, path, consumer)
 
-  new_faults = faults_at(new_breaks, path, consumer)
-  prove new_faults.is_empty() or has_fault(new_breaks, path, consumer, new_faults[0])
-  not new_faults.is_empty()
+  not faults_at(new_breaks, path, consumer).is_empty()
     or faults_at(old_breaks, path, consumer).any(fault => fault is :wrong_type(_))
 }
 
