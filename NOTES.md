@@ -4,24 +4,20 @@
 None.
 
 ## Rules that must always hold
-1. If a proposed schema allows a record that a consumer can't read, that consumer is reported, at the field that's at fault.
+1. A consumer is reported as breaking just when the schema allows a record that it can't read, and it's reported at the field that's at fault.
 2. Removing a field that nobody reads is never reported as breaking.
 3. A new variant breaks only consumers that read that position and have no fallback. One that reads inside the new case has no fallback for it.
 4. Withdrawing a consumer never adds an obligation.
 5. The obligations are enough, and no more than enough: a schema keeps them all exactly when it breaks nobody.
-6. A change that's listed as free breaks nobody, and each of the five kinds of change is listed wherever it can be made and can break nobody.
-7. `impacts` names just the consumers that a change could break. Here and in rule 6, `add_variant` means a value, or a case that nobody reads inside yet.
-8. A consumer is only reported if the schema allows a record that it can't read.
+6. `impacts` names just the consumers that a change could break, and each of the five kinds of change is listed as free just where it can be made and can break nobody. Here `add_variant` means a value, or a case that nobody reads inside yet.
+7. A removal names as its remaining readers just the consumers that would be told "reads it, but would never get it" at that field, once it was removed. So none of them is one that it breaks.
+8. No change inside a field whose line ends in "any change inside it" breaks anybody, including a new field or a new case. The positions inside it have no free lines of their own, though they're in `free` and `still_read_by`.
 9. A consumer is never said to fall back for a case that it reads, or reads inside.
-10. A removal names as its remaining readers just the consumers that would be told "reads it, but would never get it" at that field, once it was removed. So none of them is one that it breaks.
-11. A consumer that can read every record of the current schema, but not of the proposed one, has a new break, and a listed change names it.
-12. A comparison's new and old breaks together are just those of the proposed schema judged alone, and none is both.
-13. Requiring fields, narrowing types and dropping names never gives a new break.
-14. No position inside a field whose line ends in "any change inside it" has a free line of its own.
-15. That ending only shortens a report's text. `free` and `still_read_by` still have the positions inside the field.
-16. A consumer that was told that it would fall back for any unknown text is never newly said to fall back at that position.
-17. No change inside a field whose line ends in "any change inside it" breaks anybody, including a new field or a new case.
-18. A consumer that lists a name which is dropped, or left out when text becomes an enumeration, is told of that loss, unless it has a new break or the wrong type there.
+10. A consumer that can read every record of the current schema, but not of the proposed one, has a new break, and a listed change names it.
+11. A comparison's new and old breaks together are just those of the proposed schema judged alone, and none is both.
+12. Requiring fields, narrowing types and dropping names never gives a new break.
+13. A consumer that was told that it would fall back for any unknown text is never newly said to fall back at that position.
+14. A consumer that lists a name which is dropped, or left out when text becomes an enumeration, is told of that loss, unless it has a new break or the wrong type there.
 
 ## Other rules
 - `check` judges a schema by itself, so a consumer that was already broken is reported again. Only `compare` tells new breaks from old.
