@@ -1,5 +1,5 @@
 // The cases that somebody reads before they're sent, which "add variant" has to warn of.
-import fieldneeds { Registry, Schema, case, reads, required }
+import fieldneeds { Registry, Schema, case, optional, reads, required }
 import ./removals { free_lines }
 
 fn only_cards() -> Schema {
@@ -40,4 +40,19 @@ test "an enumeration has no cases to wait for" {
   registry.declare("legacy", [reads("status:held", :anything)])
   expect free_lines(registry, Schema(:record([required("status", :values(["paid"]))])))
     == ["status: add variant"]
+}
+
+test "a case is named as already read even if its reader breaks at the variant" {
+  var registry = Registry()
+  registry.declare("fraud", [reads("payment:wallet.id", :text)])
+  proposed = Schema(:record([optional("payment", :variant([case("card")]))]))
+  expect "{registry.check(proposed)}" == """
+    Breaks:
+      payment: fraud needs it, but it may be left out
+    Affected, but not broken:
+      payment:wallet: fraud reads it, but would never get it
+    Free to change:
+      payment: add variant (already read: wallet)
+      payment:card: change type
+    """
 }

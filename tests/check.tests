@@ -91,3 +91,26 @@ test "names are compared byte for byte" {
   expect breaks(registry, proposed)
     == [(`"café"`, "menu", [:missing]), ("kind", "menu", [:unknown_names([near_miss])])]
 }
+
+test "a consumer that takes a map for a record breaks, and protects nothing inside it" {
+  var registry = Registry()
+  registry.declare("ops", [reads("labels.env?", :text)])
+  expect "{registry.check(Schema(:record([required("labels", :map(:text))])))}" == """
+    Breaks:
+      labels: ops needs a record, but may get a map
+    Affected, but not broken: none
+    Free to change:
+      labels.*: change type
+    """
+}
+
+test "half a surrogate pair in a path reads the field that's named U+FFFD" {
+  var registry = Registry()
+  registry.declare("menu", [reads(`"\ud800"`, :text)])
+  proposed = Schema(:record([required("\u{fffd}", :text)]))
+  expect "{registry.check(proposed)}" == """
+    Breaks: none
+    Affected, but not broken: none
+    Free to change: none
+    """
+}

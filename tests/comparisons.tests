@@ -348,3 +348,75 @@ test "text that becomes an enumeration loses the listed values that it lacks" {
       status: ledger
     """
 }
+
+test "a consumer that takes a variant for a record protects no field of its cases" {
+  var registry = Registry()
+  registry.declare("billing", [reads("payment.amount", :integer)])
+  amount = required("amount", :integer)
+  comparison = compared(
+    registry,
+    [required("payment", :variant([case("card", [amount]), case("bank", [amount])]))],
+    [required("payment", :variant([case("card"), case("bank", [amount])]))],
+  )
+
+  expect comparison.is_safe()
+  expect "{comparison}" == """
+    Changes:
+      payment:card.amount: removed
+    New breaks: none
+    Newly affected: none
+    Already broken:
+      payment: billing needs a record, but may get a variant
+    Mended: none
+    """
+}
+
+test "it's safe to empty a record that's read as anything, or narrow anything to a wrong type" {
+  var registry = Registry()
+  registry.declare("archive", [reads("raw", :anything)])
+  registry.declare("billing", [reads("total", :integer)])
+  comparison = compared(
+    registry,
+    [required("raw", :record([required("body", :text)])), required("total", :anything)],
+    [required("raw", :record([])), required("total", :text)],
+  )
+
+  expect comparison.is_safe()
+  expect "{comparison}" == """
+    Changes:
+      raw.body: removed
+      total: type changed from anything to text
+    New breaks: none
+    Newly affected: none
+    Already broken:
+      total: billing needs an integer, but may get text
+    Mended: none
+    """
+}
+
+test "a consumer whose lists have no value in common isn't told of a dropped one" {
+  var registry = Registry()
+  registry.declare("billing", [
+    reads("status", :values(["paid"])),
+    reads("status", :values(["refunded"])),
+  ])
+
+  registry.declare("ledger", [reads("status", :values(["paid", "refunded"]))])
+  comparison = compared(
+    registry,
+    [required("status", :values(["paid", "refunded"]))],
+    [required("status", :values(["paid"]))],
+  )
+
+  expect comparison.is_safe()
+  expect "{comparison}" == """
+    Changes:
+      status: drops refunded
+    New breaks: none
+    Newly affected:
+      status: ledger would no longer get refunded
+    Already broken:
+      status: billing needs something impossible (the expectations conflict), but may get an enumeration
+    Mended: none
+    """
+}
