@@ -33,12 +33,7 @@ fn find_new_notices(before: ByField<Notice>, after: ByField<Notice>) -> ByField<
               and not is_covered(before, at, name, loss)))
       }
 
-      earlier = before.get(path)?.get(consumer) else []
-      prove every loss: Loss {
-        tell_of(earlier, loss) == is_noted(before, path, consumer, loss)
-      }
-
-      parts = new_parts(notices, earlier)
+      parts = new_parts(notices, known_losses(before, path, consumer))
       if not parts.is_empty() { add_notices(edit new_notices, path, consumer, parts) }
     }
   }
@@ -46,35 +41,31 @@ fn find_new_notices(before: ByField<Notice>, after: ByField<Notice>) -> ByField<
   new_notices
 }
 
-// Two notices that are left with the same names give one part.
-fn new_parts(notices: [Notice], earlier: [Notice]) -> List<Notice> {
-  proved require every name: Text { not tell_of(earlier, :dropped_name(name)) }
+// What the current schema's report already tells one consumer at one position.
+type KnownLosses { is_never_sent: Bool, is_open_text: Bool, fallback_names: Set<Text> }
+
+spec fn KnownLosses.includes(self, loss: Loss) -> Bool {
+  match loss {
+    :whole_position => @is_never_sent
+    :name(name) => @is_open_text or @fallback_names.has(name)
+    :unknown_text => @is_open_text
+    :dropped_name(_) => false
+  }
+}
+
+fn known_losses(before: ByField<Notice>, path: FieldPath, consumer: Text) -> KnownLosses {
+  proved require every name: Text { not is_noted(before, path, consumer, :dropped_name(name)) }
 
   claim every loss: Loss {
-    tell_of(result, loss) == (tell_of(notices, loss) and not cover(earlier, loss))
+    result.includes(loss) == is_covered(before, path, consumer, loss)
   }
 
-  old_names = fallback_names(earlier)
-  was_open_text = earlier.has(:open_text)
-  var parts = Set<Notice>()
-  for at, notice in notices {
-    invariant every loss: Loss {
-      (any part in parts { part.tells_of(loss) })
-        == (tell_of(notices[..at], loss) and not cover(earlier, loss))
-    }
-
-    if notice.new_part(earlier, old_names, was_open_text) is some(part) { parts.put(part) }
+  notices = before.get(path)?.get(consumer) else []
+  KnownLosses {
+    is_never_sent: notices.has(:never_sent),
+    is_open_text: notices.has(:open_text),
+    fallback_names: fallback_names(notices),
   }
-
-  parts.into_list()
-}
-
-spec fn tell_of(notices: [Notice], loss: Loss) -> Bool {
-  any notice in notices { notice.tells_of(loss) }
-}
-
-spec fn cover(notices: [Notice], loss: Loss) -> Bool {
-  tell_of(notices, loss) or (loss is :name(_) and tell_of(notices, :unknown_text))
 }
 
 fn fallback_names(notices: [Notice]) -> Set<Text> {
@@ -88,23 +79,42 @@ fn fallback_names(notices: [Notice]) -> Set<Text> {
   found
 }
 
-// `old_names` has the fallback names of the `earlier` notices, which are taken one at a time.
-fn Notice.new_part(self, earlier: [Notice], old_names: Set<Text>, was_open_text: Bool) -> Notice? {
-  proved require was_open_text == earlier.has(:open_text)
-  proved require every name: Text {
-    old_names.has(name) == tell_of(earlier, :name(name))
-      and not tell_of(earlier, :dropped_name(name))
-  }
-
+// Two notices that are left with the same names give one part.
+fn new_parts(notices: [Notice], known: KnownLosses) -> List<Notice> {
   claim every loss: Loss {
-    (result is some(part) and part.tells_of(loss)) == (@tells_of(loss) and not cover(earlier, loss))
+    tell_of(result, loss) == (tell_of(notices, loss) and not known.includes(loss))
   }
 
-  :falls_back(names) = self else return if earlier.has(self) { none } else { self }
-  if was_open_text { return none }  // These names already went to the fallback, as text.
+  var parts = Set<Notice>()
+  for at, notice in notices {
+    invariant every loss: Loss {
+      (any part in parts { part.tells_of(loss) })
+        == (tell_of(notices[..at], loss) and not known.includes(loss))
+    }
 
-  others = names.filter(name => not old_names.has(name))
-  if others.is_empty() { none } else { :falls_back(others) }
+    if notice.new_part(known) is some(part) { parts.put(part) }
+  }
+
+  parts.into_list()
+}
+
+// What's left of this notice without the losses that are already known, if anything is.
+fn Notice.new_part(self, known: KnownLosses) -> Notice? {
+  claim every loss: Loss {
+    (result is some(part) and part.tells_of(loss)) == (@tells_of(loss) and not known.includes(loss))
+  }
+
+  match self {
+    :never_sent => if known.is_never_sent { none } else { self }
+    :open_text => if known.is_open_text { none } else { self }
+    :falls_back(names) => {
+      if known.is_open_text { return none }  // These names already went to the fallback, as text.
+
+      others = names.filter(name => not known.fallback_names.has(name))
+      if others.is_empty() { none } else { :falls_back(others) }
+    }
+    :no_longer_gets(_) => self
+  }
 }
 
 fn add_lost_names(

@@ -152,6 +152,10 @@ fn add_notices(
   notices.get_or_insert(path, Map()).get_or_insert(consumer, []).append(more)
 }
 
+spec fn tell_of(notices: [Notice], loss: Loss) -> Bool {
+  any notice in notices { notice.tells_of(loss) }
+}
+
 // Follows this read as far as the schema lets it go.
 fn Read.notice(self, schema: Schema, entered: Map<FieldPath, Set<Text>>) -> (FieldPath, Notice)? {
   claim every path: FieldPath, loss: Loss {
