@@ -179,11 +179,11 @@ pub proof fn a_fallback_for_any_text_leaves_none_to_be_new(
   consumer: Text,
   loss: Loss,
 ) {
-  require loss is :name(_) | :unknown_text
+  require loss is :fallback_name(_) | :unknown_text
 
   claim if registry.compare(current, proposed) returns comparison {
-    if is_noted(registry.check(current).notices, path, consumer, :unknown_text) {
-      not is_noted(comparison.newly_affected, path, consumer, loss)
+    if has_notice(registry.check(current).notices, path, consumer, :unknown_text) {
+      not has_notice(comparison.newly_affected, path, consumer, loss)
     }
   }
 }
@@ -224,10 +224,10 @@ pub proof fn nobody_silently_loses_a_name_that_it_lists(
 
 // The consumer would no longer get the name, or would never get the case that has that name.
 spec fn Comparison.tells_of_lost_name(self, path: FieldPath, consumer: Text, name: Text) -> Bool {
-  is_noted(@newly_affected, path, consumer, :dropped_name(name)) or any inner: FieldPath {
+  has_notice(@newly_affected, path, consumer, :lost_name(name)) or any inner: FieldPath {
     inner.is_child_of(path)
       and inner.enters(path, name)
-      and is_noted(@newly_affected, inner, consumer, :whole_position)
+      and has_notice(@newly_affected, inner, consumer, :whole_position)
   }
 }
 
@@ -244,8 +244,8 @@ proof fn a_dropped_case_is_missed(
   require path.enters(path.parent(), name), proposed.sends_variant_at(path.parent())
   require proposed.differs(current, path.parent(), :drops(name))
 
-  claim is_noted(registry.check(proposed).notices, path, consumer, :whole_position)
-  claim not is_noted(registry.check(current).notices, path, consumer, :whole_position)
+  claim has_notice(registry.check(proposed).notices, path, consumer, :whole_position)
+  claim not has_notice(registry.check(current).notices, path, consumer, :whole_position)
 
   prove one.suffers(:whole_position, proposed, path)
   prove every other in registry.reads_of(consumer) {

@@ -12,7 +12,7 @@ pub proof fn nobody_falls_back_for_a_case_that_it_reads(
 ) {
   require registry.reads_of(consumer).has(one), one.path.enters(position, name)
 
-  claim not is_noted(registry.check(schema).notices, position, consumer, :name(name))
+  claim not has_notice(registry.check(schema).notices, position, consumer, :fallback_name(name))
 }
 
 pub proof fn a_removal_names_those_that_would_go_without(
@@ -26,7 +26,7 @@ pub proof fn a_removal_names_those_that_would_go_without(
 
   claim if registry.impacts(before).has(impact) {
     impact.still_read_by.has(consumer)
-      == is_noted(registry.check(after).notices, impact.path, consumer, :whole_position)
+      == has_notice(registry.check(after).notices, impact.path, consumer, :whole_position)
   }
 
   claim if registry.impacts(before).has(impact) {
@@ -49,7 +49,7 @@ pub proof fn a_free_removal_names_those_that_would_go_without(
 
   claim is_named(registry.check(before).still_read_by, field, consumer)
     == (is_listed(registry.check(before).free, field, :remove)
-      and is_noted(registry.check(after).notices, field, consumer, :whole_position))
+      and has_notice(registry.check(after).notices, field, consumer, :whole_position))
 
   if before.offers(field, :remove) {
     a_removal_for_one_consumer(registry.reads_of(consumer), before, after, field)

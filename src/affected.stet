@@ -2,39 +2,40 @@
 
 part of fieldneeds
 
-// What the notices in `after` tell of, and those in `before` didn't cover.
+// What the notices in `after` tell of, and those in `before` didn't warn of.
 fn find_new_notices(before: ByField<Notice>, after: ByField<Notice>) -> ByField<Notice> {
   proved require every path: FieldPath, consumer: Text, name: Text {
-    not is_noted(before, path, consumer, :dropped_name(name))
+    not has_notice(before, path, consumer, :lost_name(name))
   }
 
   claim every path: FieldPath, consumer: Text, loss: Loss {
-    is_noted(result, path, consumer, loss)
-      == (is_noted(after, path, consumer, loss) and not is_covered(before, path, consumer, loss))
+    has_notice(result, path, consumer, loss)
+      == (has_notice(after, path, consumer, loss)
+        and not was_warned_of(before, path, consumer, loss))
   }
 
   var new_notices: ByField<Notice> = Map()
   for path, affected in after {
     invariant every at: FieldPath, name: Text, loss: Loss {
-      is_noted(new_notices, at, name, loss)
+      has_notice(new_notices, at, name, loss)
         == (not _rest.has(at)
-          and is_noted(after, at, name, loss)
-          and not is_covered(before, at, name, loss))
+          and has_notice(after, at, name, loss)
+          and not was_warned_of(before, at, name, loss))
     }
 
     spec done = new_notices
     for consumer, notices in affected {
       invariant every at: FieldPath, name: Text, loss: Loss {
-        is_noted(new_notices, at, name, loss)
-          == (is_noted(done, at, name, loss)
+        has_notice(new_notices, at, name, loss)
+          == (has_notice(done, at, name, loss)
             or (at == path
               and not _rest.has(name)
-              and is_noted(after, at, name, loss)
-              and not is_covered(before, at, name, loss)))
+              and has_notice(after, at, name, loss)
+              and not was_warned_of(before, at, name, loss)))
       }
 
       parts = new_parts(notices, known_losses(before, path, consumer))
-      if not parts.is_empty() { add_notices(edit new_notices, path, consumer, parts) }
+      if not parts.is_empty() { add_notices_at(edit new_notices, path, consumer, parts) }
     }
   }
 
@@ -47,17 +48,17 @@ type KnownLosses { is_never_sent: Bool, is_open_text: Bool, fallback_names: Set<
 spec fn KnownLosses.includes(self, loss: Loss) -> Bool {
   match loss {
     :whole_position => @is_never_sent
-    :name(name) => @is_open_text or @fallback_names.has(name)
+    :fallback_name(name) => @is_open_text or @fallback_names.has(name)
     :unknown_text => @is_open_text
-    :dropped_name(_) => false
+    :lost_name(_) => false
   }
 }
 
 fn known_losses(before: ByField<Notice>, path: FieldPath, consumer: Text) -> KnownLosses {
-  proved require every name: Text { not is_noted(before, path, consumer, :dropped_name(name)) }
+  proved require every name: Text { not has_notice(before, path, consumer, :lost_name(name)) }
 
   claim every loss: Loss {
-    result.includes(loss) == is_covered(before, path, consumer, loss)
+    result.includes(loss) == was_warned_of(before, path, consumer, loss)
   }
 
   notices = before.get(path)?.get(consumer) else []
@@ -69,7 +70,9 @@ fn known_losses(before: ByField<Notice>, path: FieldPath, consumer: Text) -> Kno
 }
 
 fn fallback_names(notices: [Notice]) -> Set<Text> {
-  claim every name: Text { result.has(name) == tell_of(notices, :name(name)) }
+  claim every name: Text {
+    result.has(name) == some_notice_tells_of(notices, :fallback_name(name))
+  }
 
   var found = Set<Text>()
   for notice in notices {
@@ -82,14 +85,15 @@ fn fallback_names(notices: [Notice]) -> Set<Text> {
 // Two notices that are left with the same names give one part.
 fn new_parts(notices: [Notice], known: KnownLosses) -> List<Notice> {
   claim every loss: Loss {
-    tell_of(result, loss) == (tell_of(notices, loss) and not known.includes(loss))
+    some_notice_tells_of(result, loss)
+      == (some_notice_tells_of(notices, loss) and not known.includes(loss))
   }
 
   var parts = Set<Notice>()
   for at, notice in notices {
     invariant every loss: Loss {
       (any part in parts { part.tells_of(loss) })
-        == (tell_of(notices[..at], loss) and not known.includes(loss))
+        == (some_notice_tells_of(notices[..at], loss) and not known.includes(loss))
     }
 
     if notice.new_part(known) is some(part) { parts.put(part) }
@@ -126,41 +130,41 @@ fn add_lost_names(
   old_breaks: ByField<Reason>,
 ) {
   claim every path: FieldPath, consumer: Text, loss: Loss {
-    is_noted(notices, path, consumer, loss)
-      == (is_noted(old notices, path, consumer, loss)
+    has_notice(notices, path, consumer, loss)
+      == (has_notice(old notices, path, consumer, loss)
         or (hears_of_lost_names(new_breaks, old_breaks, path, consumer)
-          and misses(consumers.get(consumer) else [], current, proposed, path, loss)))
+          and loses_listed_name(consumers.get(consumer) else [], current, proposed, path, loss)))
   }
 
   for consumer, declared in consumers {
     invariant every at: FieldPath, name: Text, loss: Loss {
-      is_noted(notices, at, name, loss)
-        == (is_noted(old notices, at, name, loss)
+      has_notice(notices, at, name, loss)
+        == (has_notice(old notices, at, name, loss)
           or (not _rest.has(name)
             and hears_of_lost_names(new_breaks, old_breaks, at, name)
-            and misses(consumers.get(name) else [], current, proposed, at, loss)))
+            and loses_listed_name(consumers.get(name) else [], current, proposed, at, loss)))
     }
 
     lost = lost_names(declared, current, proposed)
     spec before = notices
     for path, names in lost {
       invariant every at: FieldPath, name: Text, loss: Loss {
-        is_noted(notices, at, name, loss)
-          == (is_noted(before, at, name, loss)
+        has_notice(notices, at, name, loss)
+          == (has_notice(before, at, name, loss)
             or (name == consumer
               and not _rest.has(at)
               and hears_of_lost_names(new_breaks, old_breaks, at, name)
-              and misses(declared, current, proposed, at, loss)))
+              and loses_listed_name(declared, current, proposed, at, loss)))
       }
 
       if withholds_lost_names(new_breaks, old_breaks, path, consumer) { continue }
 
       notice = Notice.no_longer_gets(names.keys().sorted())
       prove every loss: Loss {
-        notice.tells_of(loss) == misses(declared, current, proposed, path, loss)
+        notice.tells_of(loss) == loses_listed_name(declared, current, proposed, path, loss)
       }
 
-      add_notices(edit notices, path, consumer, [notice])
+      add_notices_at(edit notices, path, consumer, [notice])
     }
   }
 }
@@ -177,14 +181,14 @@ fn withholds_lost_names(
     or faults_at(old_breaks, path, consumer).any(fault => fault is :wrong_type(_))
 }
 
-spec fn misses(
+spec fn loses_listed_name(
   declared: [Read],
   current: Schema,
   proposed: Schema,
   path: FieldPath,
   loss: Loss,
 ) -> Bool {
-  loss is :dropped_name(name)
+  loss is :lost_name(name)
     and name.size <= Size.max_items()  // A proof's text can be longer than any real name.
     and proposed.stops_sending(current, path, name)
     and only_list(declared, path, name)
@@ -195,7 +199,7 @@ spec fn misses(
 fn lost_names(declared: [Read], current: Schema, proposed: Schema) -> Map<FieldPath, Set<Text>> {
   claim every path: FieldPath, name: Text {
     (result.get(path) is some(names) and names.has(name))
-      == misses(declared, current, proposed, path, :dropped_name(name))
+      == loses_listed_name(declared, current, proposed, path, :lost_name(name))
   }
 
   entered = entered_cases(declared)
@@ -204,7 +208,7 @@ fn lost_names(declared: [Read], current: Schema, proposed: Schema) -> Map<FieldP
     invariant every path: FieldPath, name: Text {
       (lost.get(path) is some(names) and names.has(name))
         == (proposed.stops_sending(current, path, name)
-          and not is_entered(entered, path, :name(name))
+          and not is_entered(entered, path, :fallback_name(name))
           and any done in declared[..at] { done.path == path and done.understands.lists(name) })
     }
 

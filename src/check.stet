@@ -65,8 +65,9 @@ pub fn Registry.check(self, proposed: Schema) -> Report {
   }
 
   claim every path: FieldPath, consumer: Text, loss: Loss {
-    is_noted(result.notices, path, consumer, loss)
-      == (not result.blames(path, consumer) and loses(@reads_of(consumer), loss, proposed, path))
+    has_notice(result.notices, path, consumer, loss)
+      == (not result.blames(path, consumer)
+        and consumer_suffers(@reads_of(consumer), loss, proposed, path))
   }
 
   claim every _, readers in result.still_read_by {

@@ -46,14 +46,14 @@ pub fn Registry.compare(self, current: Schema, proposed: Schema) -> Comparison {
   claim result.is_safe() == is_faultless(result.new_breaks)
 
   claim every path: FieldPath, consumer: Text, loss: Loss {
-    loss is :dropped_name(_)
-      or is_noted(result.newly_affected, path, consumer, loss)
-        == (is_noted(@check(proposed).notices, path, consumer, loss)
-          and not is_covered(@check(current).notices, path, consumer, loss))
+    loss is :lost_name(_)
+      or has_notice(result.newly_affected, path, consumer, loss)
+        == (has_notice(@check(proposed).notices, path, consumer, loss)
+          and not was_warned_of(@check(current).notices, path, consumer, loss))
   }
 
   claim every path: FieldPath, consumer: Text, name: Text {
-    is_noted(result.newly_affected, path, consumer, :dropped_name(name))
+    has_notice(result.newly_affected, path, consumer, :lost_name(name))
       == (proposed.stops_sending(current, path, name)
         and only_list(@reads_of(consumer), path, name)
         and hears_of_lost_names(result.new_breaks, result.already_broken, path, consumer))
@@ -90,11 +90,11 @@ pub fn Registry.compare(self, current: Schema, proposed: Schema) -> Comparison {
   changes = find_changes(current, proposed, new_breaks)
   var newly_affected = find_new_notices(before.notices, after.notices)
   prove every path: FieldPath, consumer: Text, name: Text {
-    not is_noted(newly_affected, path, consumer, :dropped_name(name))
+    not has_notice(newly_affected, path, consumer, :lost_name(name))
   }
 
   prove every path: FieldPath, consumer: Text, name: Text {
-    misses(@consumers.get(consumer) else [], current, proposed, path, :dropped_name(name))
+    loses_listed_name(@consumers.get(consumer) else [], current, proposed, path, :lost_name(name))
       == (proposed.stops_sending(current, path, name)
         and only_list(@reads_of(consumer), path, name))
   }

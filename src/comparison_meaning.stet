@@ -112,15 +112,15 @@ pub spec fn Fault.is_old(
     or (is_narrowed and self is :wrong_type(_) | :unknown_name(_))
 }
 
-// The consumer was told of this loss. A notice for any unknown text covers each name.
-pub spec fn is_covered(
+// The consumer had a notice for this loss. One for any unknown text warns of each fallback name.
+pub spec fn was_warned_of(
   notices: ByField<Notice>,
   path: FieldPath,
   consumer: Text,
   loss: Loss,
 ) -> Bool {
-  is_noted(notices, path, consumer, loss)
-    or (loss is :name(_) and is_noted(notices, path, consumer, :unknown_text))
+  has_notice(notices, path, consumer, loss)
+    or (loss is :fallback_name(_) and has_notice(notices, path, consumer, :unknown_text))
 }
 
 // The consumer has no new break at this position, and no old one for the wrong type.

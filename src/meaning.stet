@@ -270,9 +270,12 @@ pub spec fn is_ascending(names: [Text]) -> Bool {
   every at in 1..names.size { names[at - 1] < names[at] }
 }
 
-// What a consumer can lose without breaking: a field or a case, one name, text that it doesn't
-// know, or a name that it lists and that's no longer sent.
-pub spec type Loss = whole_position | name(Text) | unknown_text | dropped_name(Text)
+// One thing that a consumer can lose without breaking. A notice tells of one loss or of several.
+pub spec type Loss =
+  | whole_position       // A field or a case that it reads is never sent.
+  | fallback_name(Text)  // This value or case goes to its fallback.
+  | unknown_text         // Any text that it doesn't know goes to its fallback.
+  | lost_name(Text)      // It lists this value or case, which is no longer sent.
 
 pub spec fn Read.suffers(self, loss: Loss, schema: Schema, path: FieldPath) -> Bool {
   opaque
@@ -285,33 +288,39 @@ pub spec fn Read.suffers(self, loss: Loss, schema: Schema, path: FieldPath) -> B
 
   @path == path and match (loss, @understands, slot.kind) {
     (:unknown_text, :values_or_other(_), :text) => true
-    (:name(name), :values_or_other(known), :values(sent))
-      | (:name(name), :cases_or_other(known), :variant(sent)) =>
+    (:fallback_name(name), :values_or_other(known), :values(sent))
+      | (:fallback_name(name), :cases_or_other(known), :variant(sent)) =>
         sent.has(name) and not known.has(name)
     else => false
   }
 }
 
-// The same for all that a consumer reads. A case that one read enters isn't lost to another.
-pub spec fn loses(declared: [Read], loss: Loss, schema: Schema, path: FieldPath) -> Bool {
+// One of a consumer's reads suffers the loss. A case that one read enters isn't lost to another.
+pub spec fn consumer_suffers(
+  declared: [Read],
+  loss: Loss,
+  schema: Schema,
+  path: FieldPath,
+) -> Bool {
   not handles_itself(declared, path, loss)
     and any one in declared { one.suffers(loss, schema, path) }
 }
 
 pub spec fn handles_itself(declared: [Read], path: FieldPath, loss: Loss) -> Bool {
-  loss is :name(name) and any one in declared { one.path.enters(path, name) }
+  loss is :fallback_name(name) and any one in declared { one.path.enters(path, name) }
 }
 
 pub spec fn Notice.tells_of(self, loss: Loss) -> Bool {
   match self {
     :never_sent => loss is :whole_position
-    :falls_back(names) => loss is :name(name) and names.has(name)
+    :falls_back(names) => loss is :fallback_name(name) and names.has(name)
     :open_text => loss is :unknown_text
-    :no_longer_gets(names) => loss is :dropped_name(name) and names.has(name)
+    :no_longer_gets(names) => loss is :lost_name(name) and names.has(name)
   }
 }
 
-pub spec fn is_noted(
+// One of the consumer's notices at this position tells of the loss.
+pub spec fn has_notice(
   notices: Map<FieldPath, Map<Text, List<Notice>>>,
   path: FieldPath,
   consumer: Text,

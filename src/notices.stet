@@ -8,7 +8,7 @@ part of fieldneeds
 // `never_sent` is for a field or a case that the consumer reads, and that the schema doesn't have.
 // `falls_back` has the values or cases that would go to its fallback, and `open_text` means that
 // any text could. Only a comparison gives `no_longer_gets`, for names that it lists and that are
-// dropped, or left out when text becomes an enumeration.
+// lost, which means dropped, or left out when text becomes an enumeration.
 pub type Notice = never_sent | falls_back(List<Text>) | open_text | no_longer_gets(List<Text>)
 
 fn find_notices(
@@ -17,21 +17,25 @@ fn find_notices(
   breaks: Map<FieldPath, Map<Text, List<Reason>>>,
 ) -> Map<FieldPath, Map<Text, List<Notice>>> {
   claim every path: FieldPath, consumer: Text, loss: Loss {
-    is_noted(result, path, consumer, loss)
+    has_notice(result, path, consumer, loss)
       == (entry_at(breaks, path, consumer) is none
-        and loses(consumers.get(consumer) else [], loss, schema, path))
+        and consumer_suffers(consumers.get(consumer) else [], loss, schema, path))
   }
 
   var notices = Map<FieldPath, Map<Text, List<Notice>>>()
   for consumer, declared in consumers {
     invariant every path: FieldPath, name: Text, loss: Loss {
-      is_noted(notices, path, name, loss)
+      has_notice(notices, path, name, loss)
         == (not _rest.has(name)
           and entry_at(breaks, path, name) is none
-          and loses(consumers.get(name) else [], loss, schema, path))
+          and consumer_suffers(consumers.get(name) else [], loss, schema, path))
     }
 
-    add_consumer(edit notices, consumer, distinct_notices(consumer, declared, schema, breaks))
+    add_consumer_notices(
+      edit notices,
+      consumer,
+      distinct_notices(consumer, declared, schema, breaks),
+    )
   }
 
   notices
@@ -46,15 +50,16 @@ fn distinct_notices(
   breaks: ByField<Reason>,
 ) -> Map<FieldPath, Set<Notice>> {
   claim every path: FieldPath, loss: Loss {
-    is_told(result, path, loss)
-      == (entry_at(breaks, path, consumer) is none and loses(declared, loss, schema, path))
+    is_collected(result, path, loss)
+      == (entry_at(breaks, path, consumer) is none
+        and consumer_suffers(declared, loss, schema, path))
   }
 
   entered = entered_cases(declared)
   var found = Map<FieldPath, Set<Notice>>()
   for at, one in declared {
     invariant every path: FieldPath, loss: Loss {
-      is_told(found, path, loss)
+      is_collected(found, path, loss)
         == (entry_at(breaks, path, consumer) is none
           and not is_entered(entered, path, loss)
           and any done in declared[..at] { done.suffers(loss, schema, path) })
@@ -68,7 +73,8 @@ fn distinct_notices(
   found
 }
 
-spec fn is_told(found: Map<FieldPath, Set<Notice>>, path: FieldPath, loss: Loss) -> Bool {
+// The loss is among those that have been found for one consumer.
+spec fn is_collected(found: Map<FieldPath, Set<Notice>>, path: FieldPath, loss: Loss) -> Bool {
   found.get(path) is some(notices) and any notice in notices { notice.tells_of(loss) }
 }
 
@@ -94,8 +100,8 @@ fn add_entered_cases(edit entered: Map<FieldPath, Set<Text>>, declared: [Read]) 
     spec before = entered
     for depth, step in one.path.steps {
       invariant every path: FieldPath, name: Text {
-        is_entered(entered, path, :name(name))
-          == (is_entered(before, path, :name(name))
+        is_entered(entered, path, :fallback_name(name))
+          == (is_entered(before, path, :fallback_name(name))
             or (path.steps.size < depth and one.path.enters(path, name)))
       }
 
@@ -107,52 +113,52 @@ fn add_entered_cases(edit entered: Map<FieldPath, Set<Text>>, declared: [Read]) 
 }
 
 spec fn is_entered(entered: Map<FieldPath, Set<Text>>, path: FieldPath, loss: Loss) -> Bool {
-  loss is :name(name) and entered.get(path) is some(cases) and cases.has(name)
+  loss is :fallback_name(name) and entered.get(path) is some(cases) and cases.has(name)
 }
 
 // The notices are moved, since they can be most of a report's memory.
-fn add_consumer(
+fn add_consumer_notices(
   edit notices: ByField<Notice>,
   consumer: Text,
   take found: Map<FieldPath, Set<Notice>>,
 ) {
   claim every at: FieldPath, name: Text, loss: Loss {
-    is_noted(notices, at, name, loss)
-      == (is_noted(old notices, at, name, loss)
-        or (name == consumer and is_told(old found, at, loss)))
+    has_notice(notices, at, name, loss)
+      == (has_notice(old notices, at, name, loss)
+        or (name == consumer and is_collected(old found, at, loss)))
   }
 
   pairs = found.into_list()
   spec all_pairs = pairs
   for done, (path, distinct) in take pairs {
     invariant every at: FieldPath, name: Text, loss: Loss {
-      is_noted(notices, at, name, loss)
-        == (is_noted(old notices, at, name, loss)
+      has_notice(notices, at, name, loss)
+        == (has_notice(old notices, at, name, loss)
           or (name == consumer
-            and is_told(old found, at, loss)
+            and is_collected(old found, at, loss)
             and any pair in all_pairs[..done] { pair.0 == at }))
     }
 
-    add_notices(edit notices, path, consumer, distinct.into_list())
+    add_notices_at(edit notices, path, consumer, distinct.into_list())
   }
 }
 
-fn add_notices(
+fn add_notices_at(
   edit notices: Map<FieldPath, Map<Text, List<Notice>>>,
   path: FieldPath,
   consumer: Text,
   take more: List<Notice>,
 ) {
   claim every at: FieldPath, name: Text, loss: Loss {
-    is_noted(notices, at, name, loss)
-      == (is_noted(old notices, at, name, loss)
-        or (at == path and name == consumer and tell_of(old more, loss)))
+    has_notice(notices, at, name, loss)
+      == (has_notice(old notices, at, name, loss)
+        or (at == path and name == consumer and some_notice_tells_of(old more, loss)))
   }
 
   notices.get_or_insert(path, Map()).get_or_insert(consumer, []).append(more)
 }
 
-spec fn tell_of(notices: [Notice], loss: Loss) -> Bool {
+spec fn some_notice_tells_of(notices: [Notice], loss: Loss) -> Bool {
   any notice in notices { notice.tells_of(loss) }
 }
 
