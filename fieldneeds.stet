@@ -12,6 +12,7 @@ part src/paths
 part src/schemas
 part src/promises
 part src/reads
+part src/entered_cases
 part src/registry
 part src/check
 part src/changes

@@ -208,7 +208,7 @@ fn lost_names(declared: [Read], current: Schema, proposed: Schema) -> Map<FieldP
     invariant every path: FieldPath, name: Text {
       (lost.get(path) is some(names) and names.has(name))
         == (proposed.stops_sending(current, path, name)
-          and not is_entered(entered, path, :fallback_name(name))
+          and not is_entered(entered, path, name)
           and any done in declared[..at] { done.path == path and done.understands.lists(name) })
     }
 

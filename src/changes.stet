@@ -196,8 +196,8 @@ fn find_already_read(
   var entered = Map<FieldPath, Set<Text>>()
   for _, declared in consumers {
     invariant every at: FieldPath, name: Text {
-      is_entered(entered, at, :fallback_name(name)) == any consumer, done in consumers {
-        not _rest.has(consumer) and handles_itself(done, at, :fallback_name(name))
+      is_entered(entered, at, name) == any consumer, done in consumers {
+        not _rest.has(consumer) and consumer_enters(done, at, name)
       }
     }
 
@@ -211,7 +211,7 @@ fn find_already_read(
         == (not _rest.has(at)
           and is_listed(free, at, :add_variant)
           and schema.lacks_case(at, name)
-          and is_entered(entered, at, :fallback_name(name)))
+          and is_entered(entered, at, name))
     }
 
     changes = free.get(path) else continue

@@ -223,11 +223,13 @@ pub spec fn Schema.lacks_case(self, path: FieldPath, name: Text) -> Bool {
   @slots.get(path) is some(slot) and slot.kind is :variant(sent) and not sent.has(name)
 }
 
-// Some consumer reads the case `name` of the variant at `path`, or reads inside it.
+// The consumer reads the case `name` of the variant at `path`, or reads inside it.
+pub spec fn consumer_enters(declared: [Read], path: FieldPath, name: Text) -> Bool {
+  any one in declared { one.path.enters(path, name) }
+}
+
 pub spec fn anybody_enters(consumers: Map<Text, List<Read>>, path: FieldPath, name: Text) -> Bool {
-  any _, declared in consumers {
-    any one in declared { one.path.enters(path, name) }
-  }
+  any _, declared in consumers { consumer_enters(declared, path, name) }
 }
 
 // If there's a variant at this position, it's free to gain a case.
@@ -302,12 +304,8 @@ pub spec fn consumer_suffers(
   schema: Schema,
   path: FieldPath,
 ) -> Bool {
-  not handles_itself(declared, path, loss)
+  not (loss is :fallback_name(name) and consumer_enters(declared, path, name))
     and any one in declared { one.suffers(loss, schema, path) }
-}
-
-pub spec fn handles_itself(declared: [Read], path: FieldPath, loss: Loss) -> Bool {
-  loss is :fallback_name(name) and any one in declared { one.path.enters(path, name) }
 }
 
 pub spec fn Notice.tells_of(self, loss: Loss) -> Bool {

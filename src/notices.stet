@@ -61,7 +61,7 @@ fn distinct_notices(
     invariant every path: FieldPath, loss: Loss {
       is_collected(found, path, loss)
         == (entry_at(breaks, path, consumer) is none
-          and not is_entered(entered, path, loss)
+          and not is_spared(entered, path, loss)
           and any done in declared[..at] { done.suffers(loss, schema, path) })
     }
 
@@ -78,42 +78,9 @@ spec fn is_collected(found: Map<FieldPath, Set<Notice>>, path: FieldPath, loss: 
   found.get(path) is some(notices) and any notice in notices { notice.tells_of(loss) }
 }
 
-// For each variant, the cases that a consumer reads or reads inside. It handles those itself, so
-// they never reach its fallback.
-fn entered_cases(declared: [Read]) -> Map<FieldPath, Set<Text>> {
-  claim every path: FieldPath, loss: Loss {
-    is_entered(result, path, loss) == handles_itself(declared, path, loss)
-  }
-
-  var entered = Map<FieldPath, Set<Text>>()
-  add_entered_cases(edit entered, declared)
-  entered
-}
-
-fn add_entered_cases(edit entered: Map<FieldPath, Set<Text>>, declared: [Read]) {
-  claim every path: FieldPath, loss: Loss {
-    is_entered(entered, path, loss)
-      == (is_entered(old entered, path, loss) or handles_itself(declared, path, loss))
-  }
-
-  for one in declared {
-    spec before = entered
-    for depth, step in one.path.steps {
-      invariant every path: FieldPath, name: Text {
-        is_entered(entered, path, :fallback_name(name))
-          == (is_entered(before, path, :fallback_name(name))
-            or (path.steps.size < depth and one.path.enters(path, name)))
-      }
-
-      if step is :case(name) {
-        entered.get_or_insert(one.path.first_steps(depth), Set()).add(name)
-      }
-    }
-  }
-}
-
-spec fn is_entered(entered: Map<FieldPath, Set<Text>>, path: FieldPath, loss: Loss) -> Bool {
-  loss is :fallback_name(name) and entered.get(path) is some(cases) and cases.has(name)
+// A consumer has its own code for a case that it enters, so that never reaches its fallback.
+spec fn is_spared(entered: EnteredCases, path: FieldPath, loss: Loss) -> Bool {
+  loss is :fallback_name(name) and is_entered(entered, path, name)
 }
 
 // The notices are moved, since they can be most of a report's memory.
@@ -163,9 +130,9 @@ spec fn some_notice_tells_of(notices: [Notice], loss: Loss) -> Bool {
 }
 
 // Follows this read as far as the schema lets it go.
-fn Read.notice(self, schema: Schema, entered: Map<FieldPath, Set<Text>>) -> (FieldPath, Notice)? {
+fn Read.notice(self, schema: Schema, entered: EnteredCases) -> (FieldPath, Notice)? {
   claim every path: FieldPath, loss: Loss {
-    (@suffers(loss, schema, path) and not is_entered(entered, path, loss))
+    (@suffers(loss, schema, path) and not is_spared(entered, path, loss))
       == (result is some((at, notice)) and at == path and notice.tells_of(loss))
   }
 
