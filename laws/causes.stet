@@ -4,7 +4,7 @@ part of fieldneeds
 
 proof fn a_new_fault_needs_a_change(
   registry: Registry,
-  needs: Map<FieldPath, Map<Text, Promise>>,
+  needs: Needs,
   before: ByField<Reason>,
   current: Schema,
   proposed: Schema,
@@ -46,7 +46,7 @@ proof fn a_new_fault_needs_a_change(
 proof fn a_wrong_turn_stops_a_consumer(
   declared: [Read],
   one: Read,
-  needs: Map<FieldPath, Map<Text, Promise>>,
+  needs: Needs,
   breaks: ByField<Reason>,
   schema: Schema,
   inner: FieldPath,

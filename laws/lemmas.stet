@@ -4,7 +4,7 @@ part of fieldneeds
 
 proof fn combined_needs_serve_the_reads(
   registry: Registry,
-  needs: Map<FieldPath, Map<Text, Promise>>,
+  needs: Needs,
   obligations: Map<FieldPath, Obligation>,
   path: FieldPath,
 ) {
@@ -31,10 +31,7 @@ proof fn combined_needs_serve_the_reads(
   }
 }
 
-proof fn needs_decide_who_withstands(
-  registry: Registry,
-  needs: Map<FieldPath, Map<Text, Promise>>,
-) {
+proof fn needs_decide_who_withstands(registry: Registry, needs: Needs) {
   require every path: FieldPath, consumer: Text {
     lists_need(needs, path, consumer, registry.reads_of(consumer))
   }
@@ -52,7 +49,7 @@ proof fn needs_decide_who_withstands(
   }
 }
 
-proof fn needs_decide_who_remains(registry: Registry, needs: Map<FieldPath, Map<Text, Promise>>) {
+proof fn needs_decide_who_remains(registry: Registry, needs: Needs) {
   require every path: FieldPath, consumer: Text {
     lists_need(needs, path, consumer, registry.reads_of(consumer))
   }
@@ -62,11 +59,7 @@ proof fn needs_decide_who_remains(registry: Registry, needs: Map<FieldPath, Map<
   }
 }
 
-proof fn needs_decide_what_is_needed_inside(
-  registry: Registry,
-  needs: Map<FieldPath, Map<Text, Promise>>,
-  schema: Schema,
-) {
+proof fn needs_decide_what_is_needed_inside(registry: Registry, needs: Needs, schema: Schema) {
   require every path: FieldPath, consumer: Text {
     lists_need(needs, path, consumer, registry.reads_of(consumer))
   }

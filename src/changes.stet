@@ -83,11 +83,7 @@ pub fn Registry.impacts(self, schema: Schema) -> List<Impact> {
   impacts
 }
 
-fn impacts_at(
-  needs: Map<FieldPath, Map<Text, Promise>>,
-  path: FieldPath,
-  slot: Slot,
-) -> List<Impact> {
+fn impacts_at(needs: Needs, path: FieldPath, slot: Slot) -> List<Impact> {
   claim every at: FieldPath, change: Change {
     considers(result, at, change) == (at == path and change.applies_to(path, slot))
   }
@@ -106,11 +102,7 @@ fn impacts_at(
   })
 }
 
-fn broken_by(
-  needs: Map<FieldPath, Map<Text, Promise>>,
-  path: FieldPath,
-  change: Change,
-) -> List<Text> {
+fn broken_by(needs: Needs, path: FieldPath, change: Change) -> List<Text> {
   claim lists_broken(result, needs, path, change)
   claim result.is_empty() == all_survive(needs, path, change)
 
@@ -119,7 +111,7 @@ fn broken_by(
 }
 
 // The consumers that read a field, or anything inside it, and would survive its removal.
-fn remaining_readers(needs: Map<FieldPath, Map<Text, Promise>>, path: FieldPath) -> List<Text> {
+fn remaining_readers(needs: Needs, path: FieldPath) -> List<Text> {
   claim is_ascending(result)
   claim every consumer: Text { result.has(consumer) == remains(needs, path, consumer) }
 
@@ -127,10 +119,7 @@ fn remaining_readers(needs: Map<FieldPath, Map<Text, Promise>>, path: FieldPath)
   readers.filter((_, promise) => promise.survives(:remove)).keys().sorted()
 }
 
-fn find_free(
-  needs: Map<FieldPath, Map<Text, Promise>>,
-  schema: Schema,
-) -> Map<FieldPath, List<Change>> {
+fn find_free(needs: Needs, schema: Schema) -> Map<FieldPath, List<Change>> {
   claim every path: FieldPath, change: Change {
     is_listed(result, path, change) == is_free(needs, schema, path, change)
   }
@@ -148,11 +137,7 @@ fn find_free(
   free
 }
 
-fn free_changes(
-  needs: Map<FieldPath, Map<Text, Promise>>,
-  path: FieldPath,
-  slot: Slot,
-) -> List<Change> {
+fn free_changes(needs: Needs, path: FieldPath, slot: Slot) -> List<Change> {
   claim every change: Change {
     result.has(change) == (change.applies_to(path, slot) and all_survive(needs, path, change))
   }
@@ -160,10 +145,7 @@ fn free_changes(
   possible_changes(path, slot).filter(change => broken_by(needs, path, change).is_empty())
 }
 
-fn find_still_read(
-  needs: Map<FieldPath, Map<Text, Promise>>,
-  free: Map<FieldPath, List<Change>>,
-) -> Map<FieldPath, List<Text>> {
+fn find_still_read(needs: Needs, free: Map<FieldPath, List<Change>>) -> Map<FieldPath, List<Text>> {
   claim every _, readers in result { is_ascending(readers) and not readers.is_empty() }
   claim every path: FieldPath, consumer: Text {
     is_named(result, path, consumer)
@@ -234,7 +216,7 @@ fn Schema.unsent_cases(self, path: FieldPath, cases: Set<Text>) -> List<Text> {
 }
 
 fn find_free_inside(
-  needs: Map<FieldPath, Map<Text, Promise>>,
+  needs: Needs,
   schema: Schema,
   free: Map<FieldPath, List<Change>>,
 ) -> Set<FieldPath> {
@@ -268,7 +250,7 @@ fn find_free_inside(
 
 // The positions where somebody needs something of a part that's sent, or that could be added. One
 // step is far enough to look, since a read that goes deeper needs that part's type.
-fn find_needed_inside(needs: Map<FieldPath, Map<Text, Promise>>, schema: Schema) -> Set<FieldPath> {
+fn find_needed_inside(needs: Needs, schema: Schema) -> Set<FieldPath> {
   claim every outer: FieldPath { result.has(outer) == is_needed_inside(needs, schema, outer) }
 
   var found = Set<FieldPath>()
@@ -302,68 +284,41 @@ fn Schema.has_variant_at(self, path: FieldPath) -> Bool {
   @slots.get(path) is some(slot) and slot.kind is :variant(_)
 }
 
-spec fn is_needed_inside(
-  needs: Map<FieldPath, Map<Text, Promise>>,
-  schema: Schema,
-  outer: FieldPath,
-) -> Bool {
+spec fn is_needed_inside(needs: Needs, schema: Schema, outer: FieldPath) -> Bool {
   any child: FieldPath {
     child.is_child_of(outer) and schema.has_room_for(child) and is_needed(needs, child)
   }
 }
 
-spec fn is_needed(needs: Map<FieldPath, Map<Text, Promise>>, path: FieldPath) -> Bool {
+spec fn is_needed(needs: Needs, path: FieldPath) -> Bool {
   needs.get(path) is some(readers) and any _, promise in readers { not promise.is_empty() }
 }
 
-spec fn is_free(
-  needs: Map<FieldPath, Map<Text, Promise>>,
-  schema: Schema,
-  path: FieldPath,
-  change: Change,
-) -> Bool {
+spec fn is_free(needs: Needs, schema: Schema, path: FieldPath, change: Change) -> Bool {
   schema.offers(path, change) and all_survive(needs, path, change)
 }
 
-spec fn all_survive(
-  needs: Map<FieldPath, Map<Text, Promise>>,
-  path: FieldPath,
-  change: Change,
-) -> Bool {
+spec fn all_survive(needs: Needs, path: FieldPath, change: Change) -> Bool {
   every consumer: Text { need_survives(needs, path, consumer, change) }
 }
 
-spec fn lists_broken(
-  broken: [Text],
-  needs: Map<FieldPath, Map<Text, Promise>>,
-  path: FieldPath,
-  change: Change,
-) -> Bool {
+spec fn lists_broken(broken: [Text], needs: Needs, path: FieldPath, change: Change) -> Bool {
   every consumer: Text {
     broken.has(consumer) == not need_survives(needs, path, consumer, change)
   }
 }
 
-spec fn need_survives(
-  needs: Map<FieldPath, Map<Text, Promise>>,
-  path: FieldPath,
-  consumer: Text,
-  change: Change,
-) -> Bool {
+spec fn need_survives(needs: Needs, path: FieldPath, consumer: Text, change: Change) -> Bool {
   (entry_at(needs, path, consumer) else Promise {}).survives(change)
 }
 
-spec fn names_remaining(impact: Impact, needs: Map<FieldPath, Map<Text, Promise>>) -> Bool {
+spec fn names_remaining(impact: Impact, needs: Needs) -> Bool {
   is_ascending(impact.still_read_by) and every consumer: Text {
     impact.still_read_by.has(consumer)
       == (impact.change is :remove and remains(needs, impact.path, consumer))
   }
 }
 
-spec fn remains(
-  needs: Map<FieldPath, Map<Text, Promise>>,
-  path: FieldPath,
-  consumer: Text,
-) -> Bool {
+spec fn remains(needs: Needs, path: FieldPath, consumer: Text) -> Bool {
   entry_at(needs, path, consumer) is some(promise) and not promise.is_required
 }

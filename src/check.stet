@@ -10,11 +10,14 @@ pub type Reason =
   | wrong_kind(sent: Kind, allowed: Allowed)
   | unknown_names(List<Text>)
 
+// What's found at each position, for each consumer.
+pub type ByField<T> = Map<FieldPath, Map<Text, List<T>>>
+
 pub data Report {
   // For each position at fault, the consumers that break there, and why.
-  breaks: Map<FieldPath, Map<Text, List<Reason>>>,
+  breaks: ByField<Reason>,
   // The same for consumers that don't break at a position, but go without it or use their fallback.
-  notices: Map<FieldPath, Map<Text, List<Notice>>>,
+  notices: ByField<Notice>,
   // For each position in the schema, the further changes that would break nobody, if there are any.
   free: Map<FieldPath, List<Change>>,
   // For each field that's free to remove, the consumers that would go without it, in order of name,
@@ -110,10 +113,7 @@ pub fn Registry.check(self, proposed: Schema) -> Report {
   Report { breaks, notices, free, still_read_by, free_inside, already_read }
 }
 
-fn find_breaks(
-  needs: Map<FieldPath, Map<Text, Promise>>,
-  schema: Schema,
-) -> Map<FieldPath, Map<Text, List<Reason>>> {
+fn find_breaks(needs: Needs, schema: Schema) -> ByField<Reason> {
   claim every path: FieldPath, consumer: Text {
     (entry_at(result, path, consumer) is not none)
       == (entry_at(needs, path, consumer) is some(promise) and not schema.keeps(path, promise))
@@ -122,7 +122,7 @@ fn find_breaks(
   claim are_faults_of(result, schema, needs)
   claim every _, broken in result { not broken.is_empty() }
 
-  var breaks = Map<FieldPath, Map<Text, List<Reason>>>()
+  var breaks: ByField<Reason> = Map()
   for path, readers in needs {
     invariant every at: FieldPath, consumer: Text, fault: Fault {
       has_fault(breaks, at, consumer, fault)

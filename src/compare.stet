@@ -2,9 +2,6 @@
 
 part of fieldneeds
 
-// What's found at each position, for each consumer.
-pub type ByField<T> = Map<FieldPath, Map<Text, List<T>>>
-
 pub data Comparison {
   // Each difference between the schemas, whether or not anybody reads it, with the consumers that
   // it gives a new break, in order of name.

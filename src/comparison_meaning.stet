@@ -194,11 +194,7 @@ pub spec fn Schema.fails_by(self, path: FieldPath, promise: Promise, fault: Faul
 }
 
 // The breaks are just the ways in which the schema fails to keep what each consumer needs.
-pub spec fn are_faults_of(
-  breaks: ByField<Reason>,
-  schema: Schema,
-  needs: Map<FieldPath, Map<Text, Promise>>,
-) -> Bool {
+pub spec fn are_faults_of(breaks: ByField<Reason>, schema: Schema, needs: Needs) -> Bool {
   every path: FieldPath, consumer: Text, fault: Fault {
     has_fault(breaks, path, consumer, fault)
       == (entry_at(needs, path, consumer) is some(promise)

@@ -319,7 +319,7 @@ pub spec fn Notice.tells_of(self, loss: Loss) -> Bool {
 
 // One of the consumer's notices at this position tells of the loss.
 pub spec fn has_notice(
-  notices: Map<FieldPath, Map<Text, List<Notice>>>,
+  notices: ByField<Notice>,
   path: FieldPath,
   consumer: Text,
   loss: Loss,

@@ -14,15 +14,15 @@ pub type Notice = never_sent | falls_back(List<Text>) | open_text | no_longer_ge
 fn find_notices(
   consumers: Map<Text, List<Read>>,
   schema: Schema,
-  breaks: Map<FieldPath, Map<Text, List<Reason>>>,
-) -> Map<FieldPath, Map<Text, List<Notice>>> {
+  breaks: ByField<Reason>,
+) -> ByField<Notice> {
   claim every path: FieldPath, consumer: Text, loss: Loss {
     has_notice(result, path, consumer, loss)
       == (entry_at(breaks, path, consumer) is none
         and consumer_suffers(consumers.get(consumer) else [], loss, schema, path))
   }
 
-  var notices = Map<FieldPath, Map<Text, List<Notice>>>()
+  var notices: ByField<Notice> = Map()
   for consumer, declared in consumers {
     invariant every path: FieldPath, name: Text, loss: Loss {
       has_notice(notices, path, name, loss)
@@ -111,7 +111,7 @@ fn add_consumer_notices(
 }
 
 fn add_notices_at(
-  edit notices: Map<FieldPath, Map<Text, List<Notice>>>,
+  edit notices: ByField<Notice>,
   path: FieldPath,
   consumer: Text,
   take more: List<Notice>,

@@ -28,13 +28,16 @@ pub fn Registry.withdraw(edit self, consumer: Str) -> Bool {
   was_declared
 }
 
+// The promise that each consumer needs, by position and then by consumer.
+pub type Needs = Map<FieldPath, Map<Text, Promise>>
+
 // For each position that's read or passed through, who does so, and what each of them needs.
-pub fn Registry.needs(self) -> Map<FieldPath, Map<Text, Promise>> {
+pub fn Registry.needs(self) -> Needs {
   claim every path: FieldPath, consumer: Text {
     lists_need(result, path, consumer, @reads_of(consumer))
   }
 
-  var needs = Map<FieldPath, Map<Text, Promise>>()
+  var needs: Needs = Map()
   for consumer, declared in @consumers {
     invariant every path: FieldPath, name: Text {
       if _rest.has(name) {
@@ -50,22 +53,13 @@ pub fn Registry.needs(self) -> Map<FieldPath, Map<Text, Promise>> {
   needs
 }
 
-spec fn lists_need(
-  needs: Map<FieldPath, Map<Text, Promise>>,
-  path: FieldPath,
-  consumer: Text,
-  declared: [Read],
-) -> Bool {
+spec fn lists_need(needs: Needs, path: FieldPath, consumer: Text, declared: [Read]) -> Bool {
   need = entry_at(needs, path, consumer)
   (need is not none) == (any one in declared { one.visits(path) })
     and (need else Promise {}).sums_up(declared, path)
 }
 
-fn add_needs(
-  edit needs: Map<FieldPath, Map<Text, Promise>>,
-  consumer: Text,
-  promises: Map<FieldPath, Promise>,
-) {
+fn add_needs(edit needs: Needs, consumer: Text, promises: Map<FieldPath, Promise>) {
   claim every path: FieldPath, name: Text {
     identical(
       entry_at(needs, path, name),
@@ -127,11 +121,7 @@ pub fn Registry.obligations(self) -> Map<FieldPath, Obligation> {
 
 // What's listed at this position is just what its readers need, and is owed to those that need
 // something.
-spec fn combines(
-  obligations: Map<FieldPath, Obligation>,
-  needs: Map<FieldPath, Map<Text, Promise>>,
-  path: FieldPath,
-) -> Bool {
+spec fn combines(obligations: Map<FieldPath, Obligation>, needs: Needs, path: FieldPath) -> Bool {
   readers = needs.get(path) else return not obligations.has(path)
   promise = owed_at(obligations, path)
   promise.is_required == (any _, needed in readers { needed.is_required })

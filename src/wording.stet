@@ -165,7 +165,7 @@ fn mended_lines(mended: Map<FieldPath, List<Text>>) -> List<Text> {
   lines
 }
 
-fn consumer_lines<T: Shown>(by_field: Map<FieldPath, Map<Text, List<T>>>) -> List<Text> {
+fn consumer_lines<T: Shown>(by_field: ByField<T>) -> List<Text> {
   var lines = List<Text>()
   for path, consumers in by_field {
     for consumer, findings in consumers {
