@@ -204,17 +204,6 @@ fn find_already_read(
   already_read
 }
 
-fn Schema.unsent_cases(self, path: FieldPath, cases: Set<Text>) -> List<Text> {
-  claim is_ascending(result)
-  claim every name: Text {
-    result.has(name) == (cases.has(name) and @lacks_case(path, name))
-  }
-
-  slot = @slots.get(path) else return []
-  :variant(sent) = slot.kind else return []
-  cases.difference(sent).into_list().sorted()
-}
-
 fn find_free_inside(
   needs: Needs,
   schema: Schema,
@@ -270,18 +259,6 @@ fn find_needed_inside(needs: Needs, schema: Schema) -> Set<FieldPath> {
   }
 
   found
-}
-
-fn Schema.can_hold(self, path: FieldPath) -> Bool {
-  claim result == @has_room_for(path)
-
-  step = path.steps.last() else return true
-  @slots.get(path.first_steps(path.steps.size - 1)) is some(outer)
-    and step.container().admits(outer.kind)
-}
-
-fn Schema.has_variant_at(self, path: FieldPath) -> Bool {
-  @slots.get(path) is some(slot) and slot.kind is :variant(_)
 }
 
 spec fn is_needed_inside(needs: Needs, schema: Schema, outer: FieldPath) -> Bool {

@@ -187,12 +187,6 @@ pub fn Schema.violations(self, path: FieldPath, promise: Promise) -> List<Reason
   reasons
 }
 
-fn Schema.has_record_around(self, path: FieldPath) -> Bool {
-  not path.steps.is_empty()
-    and @slots.get(path.first_steps(path.steps.size - 1)) is some(outer)
-    and outer.kind is :record
-}
-
 fn mismatch(kind: Kind, allowed: Allowed) -> Reason {
   match (kind, allowed) {
     (:values(sent), :values(known)) | (:variant(sent), :cases(known)) =>

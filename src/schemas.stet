@@ -79,6 +79,37 @@ pub type Schema { pub readonly slots: Map<FieldPath, Slot> }
   claim every path, _ in @slots { has_place_in(@slots, path) }
   claim every path: FieldPath { agrees_with_outer_kind(@slots, path) }
 
+// The slot that's one step further out, if the schema has one there.
+fn Schema.slot_around(self, path: FieldPath) -> read Slot? { @slots.get(try path.outer()) }
+
+fn Schema.has_record_around(self, path: FieldPath) -> Bool {
+  @slot_around(path) is some(outer) and outer.kind is :record
+}
+
+// The position is sent, or is a field or a case that could be added to what is.
+fn Schema.can_hold(self, path: FieldPath) -> Bool {
+  claim result == @has_room_for(path)
+
+  step = path.steps.last() else return true
+  @slot_around(path) is some(outer) and step.container().admits(outer.kind)
+}
+
+fn Schema.has_variant_at(self, path: FieldPath) -> Bool {
+  @slots.get(path) is some(slot) and slot.kind is :variant(_)
+}
+
+// Those of these cases that the variant at `path` lacks, in order of name.
+fn Schema.unsent_cases(self, path: FieldPath, cases: Set<Text>) -> List<Text> {
+  claim is_ascending(result)
+  claim every name: Text {
+    result.has(name) == (cases.has(name) and @lacks_case(path, name))
+  }
+
+  slot = @slots.get(path) else return []
+  :variant(sent) = slot.kind else return []
+  cases.difference(sent).into_list().sorted()
+}
+
 // With a repeated field, it's unclear which one is sent. With no names, nothing can be sent at all,
 // and every consumer would seem to be safe.
 pub type InvalidSchema = repeated_name(path: FieldPath, name: Text) | no_names(path: FieldPath)
