@@ -16,6 +16,11 @@ part src/entered_cases
 part src/registry
 part src/check
 part src/changes
+part src/impacts
+part src/free
+part src/removals
+part src/already_read
+part src/free_inside
 part src/notices
 part src/compare
 part src/differences
