@@ -84,7 +84,7 @@ pub fn Registry.compare(self, current: Schema, proposed: Schema) -> Comparison {
     )
   }
 
-  changes = find_changes(current, proposed, new_breaks)
+  changes = find_differences(current, proposed, new_breaks)
   var newly_affected = find_new_notices(before.notices, after.notices)
   prove every path: FieldPath, consumer: Text, name: Text {
     not has_notice(newly_affected, path, consumer, :lost_name(name))

@@ -13,7 +13,7 @@ pub type Difference =
   | gains(Text)
   | drops(Text)
 
-fn find_changes(
+fn find_differences(
   current: Schema,
   proposed: Schema,
   new_breaks: ByField<Reason>,
