@@ -15,16 +15,17 @@ part src/reads
 part src/entered_cases
 part src/registry
 part src/check
+part src/breaks
+part src/notices
 part src/changes
 part src/impacts
 part src/free
 part src/removals
 part src/already_read
 part src/free_inside
-part src/notices
 part src/compare
 part src/differences
-part src/faults
+part src/new_breaks
 part src/affected
 part src/wording
 part src/meaning

@@ -2,14 +2,6 @@
 
 part of fieldneeds
 
-// Why a consumer breaks at one position. `optional` means that it needs a field that may be left
-// out, and `unknown_names` has the values or cases that it has no fallback for.
-pub type Reason =
-  | missing
-  | optional
-  | wrong_kind(sent: Kind, allowed: Allowed)
-  | unknown_names(List<Text>)
-
 // What's found at each position, for each consumer.
 pub type ByField<T> = Map<FieldPath, Map<Text, List<T>>>
 
@@ -111,86 +103,4 @@ pub fn Registry.check(self, proposed: Schema) -> Report {
   free_inside = find_free_inside(needs, proposed, free)
   already_read = find_already_read(@consumers, proposed, free)
   Report { breaks, notices, free, still_read_by, free_inside, already_read }
-}
-
-fn find_breaks(needs: Needs, schema: Schema) -> ByField<Reason> {
-  claim every path: FieldPath, consumer: Text {
-    (entry_at(result, path, consumer) is not none)
-      == (entry_at(needs, path, consumer) is some(promise) and not schema.keeps(path, promise))
-  }
-
-  claim are_faults_of(result, schema, needs)
-  claim every _, broken in result { not broken.is_empty() }
-
-  var breaks: ByField<Reason> = Map()
-  for path, readers in needs {
-    invariant every at: FieldPath, consumer: Text, fault: Fault {
-      has_fault(breaks, at, consumer, fault)
-        == (not _rest.has(at)
-          and entry_at(needs, at, consumer) is some(promise)
-          and schema.fails_by(at, promise, fault))
-    }
-
-    invariant every at: FieldPath, consumer: Text {
-      (entry_at(breaks, at, consumer) is not none)
-        == (not _rest.has(at)
-          and entry_at(needs, at, consumer) is some(promise)
-          and not schema.keeps(at, promise))
-    }
-
-    broken = breaks_at(path, readers, schema)
-    if not broken.is_empty() { breaks[path] = broken }
-  }
-
-  breaks
-}
-
-fn breaks_at(
-  path: FieldPath,
-  readers: Map<Text, Promise>,
-  schema: Schema,
-) -> Map<Text, List<Reason>> {
-  claim every consumer: Text {
-    result.has(consumer)
-      == (readers.get(consumer) is some(promise) and not schema.keeps(path, promise))
-  }
-
-  claim every consumer: Text, fault: Fault {
-    (result.get(consumer) is some(reasons) and any reason in reasons { reason.tells_of(fault) })
-      == (readers.get(consumer) is some(promise) and schema.fails_by(path, promise, fault))
-  }
-
-  var broken = Map<Text, List<Reason>>()
-  for consumer, promise in readers {
-    reasons = schema.violations(path, promise)
-    if not reasons.is_empty() { broken[consumer] = reasons }
-  }
-
-  broken
-}
-
-// The ways in which this schema doesn't keep a promise, which is none if it does.
-pub fn Schema.violations(self, path: FieldPath, promise: Promise) -> List<Reason> {
-  claim result.is_empty() == @keeps(path, promise)
-  claim every fault: Fault {
-    (any reason in result { reason.tells_of(fault) }) == @fails_by(path, promise, fault)
-  }
-
-  slot = @slots.get(path) else {
-    // If the record around the field isn't sent either, any fault is further out.
-    return if promise.is_required and @has_record_around(path) { [:missing] } else { [] }
-  }
-
-  var reasons = List<Reason>()
-  if promise.is_required and slot.is_optional { reasons.push(:optional) }
-  if not promise.allowed.admits(slot.kind) { reasons.push(mismatch(slot.kind, promise.allowed)) }
-  reasons
-}
-
-fn mismatch(kind: Kind, allowed: Allowed) -> Reason {
-  match (kind, allowed) {
-    (:values(sent), :values(known)) | (:variant(sent), :cases(known)) =>
-      :unknown_names(sent.difference(known).into_list())
-    else => :wrong_kind(kind, allowed)
-  }
 }

@@ -3,30 +3,6 @@
 
 part of fieldneeds
 
-// A break as a comparison judges it: one name at a time, and by its words. What the consumer needs
-// is left out, since that's the same under both schemas.
-pub type Fault = missing | optional | wrong_type(sent: TypeName) | unknown_name(Text)
-
-fn Reason.faults(self) -> List<Fault> {
-  claim every fault: Fault { result.has(fault) == @tells_of(fault) }
-
-  match self {
-    :missing => [:missing]
-    :optional => [:optional]
-    :wrong_kind(sent, _) => [:wrong_type(sent.type_name())]
-    :unknown_names(names) => names.map(name => Fault.unknown_name(name))
-  }
-}
-
-fn faults_at(breaks: ByField<Reason>, path: FieldPath, consumer: Text) -> List<Fault> {
-  claim every fault: Fault {
-    result.has(fault) == has_fault(breaks, path, consumer, fault)
-  }
-
-  reasons = breaks.get(path)?.get(consumer) else return []
-  reasons.flat_map(reason => reason.faults())
-}
-
 // The positions that a consumer reads or passes through, and is cut off from. This follows each
 // read inward, since searching outward from each break would take the cube of a path's depth.
 fn find_cut_off(
