@@ -28,9 +28,16 @@ part src/differences
 part src/new_breaks
 part src/affected
 part src/wording
+
+// The terms that the claims are written in. None of them is compiled.
+part src/terms/paths
+part src/terms/shapes
+part src/terms/schemas
+part src/terms/reads
+part src/terms/obligations
 part src/meaning
-part src/shape_meaning
 part src/comparison_meaning
+
 part laws/changes
 part laws/impacts
 part laws/notices

@@ -119,8 +119,3 @@ proof fn worst_change_for_one_consumer(
     }
   }
 }
-
-// The only names that a consumer with no fallback can handle.
-spec fn Understands.only_names(self) -> [Text] {
-  if self is :values(names) | :cases(names) { names } else { [] }
-}

@@ -2,10 +2,6 @@
 
 part of fieldneeds
 
-pub spec fn Kind.has_name(self, name: Text) -> Bool {
-  self is :values(names) | :variant(names) and names.has(name)
-}
-
 // This schema differs from `current` in this way at this position. Both schemas have a position
 // only if they agree on the type of each one around it.
 pub spec fn Schema.differs(self, current: Schema, path: FieldPath, difference: Difference) -> Bool {
@@ -138,26 +134,11 @@ pub spec fn hears_of_lost_names(
   }
 }
 
-// One of these reads lists the name at this position, and none reads it as a case.
-pub spec fn only_list(declared: [Read], path: FieldPath, name: Text) -> Bool {
-  (any one in declared { one.path == path and one.understands.lists(name) })
-    and every one in declared { not one.path.enters(path, name) }
-}
-
-pub spec fn Understands.lists(self, name: Text) -> Bool {
-  self is :values(names) | :values_or_other(names) | :cases(names) | :cases_or_other(names)
-    and names.has(name)
-}
-
 // A consumer only breaks at a position that it reads or passes through.
 spec fn are_all_read(breaks: ByField<Reason>, consumers: Map<Text, List<Read>>) -> Bool {
   every path: FieldPath, consumer: Text {
     entry_at(breaks, path, consumer) is none or reaches(consumers, path, consumer)
   }
-}
-
-spec fn reaches(consumers: Map<Text, List<Read>>, path: FieldPath, consumer: Text) -> Bool {
-  consumers.get(consumer) is some(declared) and any one in declared { one.visits(path) }
 }
 
 pub spec fn is_faultless(breaks: ByField<Reason>) -> Bool {
