@@ -35,7 +35,10 @@ part src/terms/shapes
 part src/terms/schemas
 part src/terms/reads
 part src/terms/obligations
-part src/meaning
+part src/terms/lookups
+part src/terms/breaks
+part src/terms/notices
+part src/terms/changes
 part src/comparison_meaning
 
 part laws/changes

@@ -160,57 +160,3 @@ proof fn free_change_for_one_read(
 spec fn Read.has_no_fallback_at(self, position: FieldPath) -> Bool {
   @path == position and @understands is :values(_) | :cases(_)
 }
-
-spec fn Schema.agrees_at(self, other: Schema, path: FieldPath) -> Bool {
-  identical(@slots.get(path), other.slots.get(path))
-}
-
-spec fn Schema.removes(self, before: Schema, field: FieldPath) -> Bool {
-  every path: FieldPath {
-    if path.is_within(field) { not @slots.has(path) } else { @agrees_at(before, path) }
-  }
-}
-
-// The new case may have any payload.
-spec fn Schema.adds_variant(self, before: Schema, position: FieldPath, name: Text) -> Bool {
-  was = before.slots.get(position) else return false
-  now = @slots.get(position) else return false
-  has_one_more = match (was.kind, now.kind) {
-    (:values(fewer), :values(more)) | (:variant(fewer), :variant(more)) => every other: Text {
-      more.has(other) == (fewer.has(other) or other == name)
-    }
-    else => false
-  }
-
-  has_one_more and now.is_optional == was.is_optional and every path: FieldPath {
-    path == position or path.enters(position, name) or @agrees_at(before, path)
-  }
-}
-
-// `name` is the variant that `add_variant` adds.
-spec fn Schema.makes(
-  self,
-  change: Change,
-  before: Schema,
-  position: FieldPath,
-  name: Text,
-) -> Bool {
-  opaque
-
-  was = before.slots.get(position) else return false
-  match change {
-    :remove => @removes(before, position)
-    :make_optional => @replaces_slot(before, position, Slot { ..was, is_optional: true })
-    :allow_fractions =>
-      was.kind is :integer and @replaces_slot(before, position, Slot { ..was, kind: :number })
-    :add_variant => @adds_variant(before, position, name)
-    :change_type => @slots.get(position) is some(now)
-      and now.is_optional == was.is_optional
-      and every path: FieldPath { path.is_within(position) or @agrees_at(before, path) }
-  }
-}
-
-spec fn Schema.replaces_slot(self, before: Schema, position: FieldPath, slot: Slot) -> Bool {
-  identical(@slots.get(position), some(slot))
-    and every path: FieldPath { path == position or @agrees_at(before, path) }
-}

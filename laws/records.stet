@@ -38,10 +38,6 @@ pub proof fn an_unreported_consumer_can_read_every_record(
   }
 }
 
-spec fn Report.clears(self, consumer: Text) -> Bool {
-  every path: FieldPath { not @blames(path, consumer) }
-}
-
 // Whether a producer that wrote this shape may send this value.
 spec fn Shape.allows(self, value: Value) -> Bool {
   match self {

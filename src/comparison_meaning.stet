@@ -47,39 +47,6 @@ pub spec fn line_for(
   (try changes.get(path)).get(difference)
 }
 
-pub spec fn Reason.tells_of(self, fault: Fault) -> Bool {
-  match self {
-    :missing => fault is :missing
-    :optional => fault is :optional
-    :wrong_kind(sent, _) => fault is :wrong_type(name) and name == sent.type_name()
-    :unknown_names(names) => fault is :unknown_name(name) and names.has(name)
-  }
-}
-
-pub spec fn has_fault(
-  breaks: ByField<Reason>,
-  path: FieldPath,
-  consumer: Text,
-  fault: Fault,
-) -> Bool {
-  entry_at(breaks, path, consumer) is some(reasons)
-    and any reason in reasons { reason.tells_of(fault) }
-}
-
-// The consumer breaks here because it's never sent or has the wrong type.
-pub spec fn is_stopped(breaks: ByField<Reason>, path: FieldPath, consumer: Text) -> Bool {
-  entry_at(breaks, path, consumer) is some(reasons)
-    and any reason in reasons { reason is :missing | :wrong_kind(_, _) }
-}
-
-pub spec fn is_cut_off(breaks: ByField<Reason>, path: FieldPath, consumer: Text) -> Bool {
-  any outer: FieldPath {
-    path.is_within(outer)
-      and outer.steps.size < path.steps.size
-      and is_stopped(breaks, outer, consumer)
-  }
-}
-
 pub spec fn Difference.narrows_a_type(self) -> Bool {
   self is :type_changed(was, now)
     and was != now
@@ -108,17 +75,6 @@ pub spec fn Fault.is_old(
     or (is_narrowed and self is :wrong_type(_) | :unknown_name(_))
 }
 
-// The consumer had a notice for this loss. One for any unknown text warns of each fallback name.
-pub spec fn was_warned_of(
-  notices: ByField<Notice>,
-  path: FieldPath,
-  consumer: Text,
-  loss: Loss,
-) -> Bool {
-  has_notice(notices, path, consumer, loss)
-    or (loss is :fallback_name(_) and has_notice(notices, path, consumer, :unknown_text))
-}
-
 // The consumer has no new break at this position, and no old one for the wrong type.
 pub spec fn hears_of_lost_names(
   new_breaks: ByField<Reason>,
@@ -131,55 +87,6 @@ pub spec fn hears_of_lost_names(
   every fault: Fault {
     not has_fault(new_breaks, path, consumer, fault)
       and not (fault is :wrong_type(_) and has_fault(old_breaks, path, consumer, fault))
-  }
-}
-
-// A consumer only breaks at a position that it reads or passes through.
-spec fn are_all_read(breaks: ByField<Reason>, consumers: Map<Text, List<Read>>) -> Bool {
-  every path: FieldPath, consumer: Text {
-    entry_at(breaks, path, consumer) is none or reaches(consumers, path, consumer)
-  }
-}
-
-pub spec fn is_faultless(breaks: ByField<Reason>) -> Bool {
-  every path: FieldPath, consumer: Text, fault: Fault {
-    not has_fault(breaks, path, consumer, fault)
-  }
-}
-
-// A witness that a reason tells of something.
-spec fn Reason.first_fault(self) -> Fault {
-  claim self is :unknown_names([]) or @tells_of(result)
-
-  match self {
-    :missing => :missing
-    :optional => :optional
-    :wrong_kind(sent, _) => :wrong_type(sent.type_name())
-    :unknown_names(names) => :unknown_name(names.first() else "")
-  }
-}
-
-// The schema fails to keep a promise in this way.
-pub spec fn Schema.fails_by(self, path: FieldPath, promise: Promise, fault: Fault) -> Bool {
-  slot = @slots.get(path)
-    else return fault is :missing and promise.is_required and @sends_record_around(path)
-
-  match (fault, slot.kind, promise.allowed) {
-    (:optional, _, _) => promise.is_required and slot.is_optional
-    (_, :values(sent), :values(known)) | (_, :variant(sent), :cases(known)) =>
-      fault is :unknown_name(name) and sent.has(name) and not known.has(name)
-    (:wrong_type(sent), _, _) =>
-      sent == slot.kind.type_name() and not promise.allowed.admits(slot.kind)
-    else => false
-  }
-}
-
-// The breaks are just the ways in which the schema fails to keep what each consumer needs.
-pub spec fn are_faults_of(breaks: ByField<Reason>, schema: Schema, needs: Needs) -> Bool {
-  every path: FieldPath, consumer: Text, fault: Fault {
-    has_fault(breaks, path, consumer, fault)
-      == (entry_at(needs, path, consumer) is some(promise)
-        and schema.fails_by(path, promise, fault))
   }
 }
 

@@ -125,10 +125,6 @@ fn add_notices_at(
   notices.get_or_insert(path, Map()).get_or_insert(consumer, []).append(more)
 }
 
-spec fn some_notice_tells_of(notices: [Notice], loss: Loss) -> Bool {
-  any notice in notices { notice.tells_of(loss) }
-}
-
 // Follows this read as far as the schema lets it go.
 fn Read.notice(self, schema: Schema, entered: EnteredCases) -> (FieldPath, Notice)? {
   claim every path: FieldPath, loss: Loss {
