@@ -39,7 +39,8 @@ part src/terms/lookups
 part src/terms/breaks
 part src/terms/notices
 part src/terms/changes
-part src/comparison_meaning
+part src/terms/comparisons
+part src/terms/causes
 
 part laws/changes
 part laws/impacts

@@ -152,25 +152,6 @@ pub proof fn each_new_break_has_one_cause(
   }
 }
 
-// No other change accounts for the fault, and this one isn't a narrowing.
-spec fn Difference.is_sole_cause(
-  self,
-  position: FieldPath,
-  path: FieldPath,
-  fault: Fault,
-  current: Schema,
-  proposed: Schema,
-) -> Bool {
-  proposed.differs(current, position, self)
-    and @accounts_for(position, path, fault)
-    and not @narrows_a_type()
-    and every at: FieldPath, other: Difference {
-      if proposed.differs(current, at, other) and other.accounts_for(at, path, fault) {
-        at == position and other == self
-      }
-    }
-}
-
 pub proof fn a_fallback_for_any_text_leaves_none_to_be_new(
   registry: Registry,
   current: Schema,

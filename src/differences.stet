@@ -162,6 +162,15 @@ fn find_causes(
   broken
 }
 
+spec fn is_blamed(
+  broken: Map<(FieldPath, Difference), Set<Text>>,
+  position: FieldPath,
+  difference: Difference,
+  consumer: Text,
+) -> Bool {
+  broken.get((position, difference)) is some(consumers) and consumers.has(consumer)
+}
+
 fn add_causes(
   edit broken: Map<(FieldPath, Difference), Set<Text>>,
   path: FieldPath,
