@@ -42,6 +42,7 @@ part src/terms/changes
 part src/terms/comparisons
 part src/terms/causes
 
+part laws/obligations
 part laws/changes
 part laws/impacts
 part laws/notices
@@ -49,5 +50,6 @@ part laws/free_inside
 part laws/records
 part laws/false_alarms
 part laws/comparisons
+part laws/newly_affected
 part laws/lemmas
 part laws/causes
