@@ -27,6 +27,7 @@ part src/compare
 part src/differences
 part src/new_breaks
 part src/affected
+part src/lost_names
 part src/wording
 
 // The terms that the claims are written in. None of them is compiled.
