@@ -1,6 +1,6 @@
-import fieldneeds { FieldPath, Notice, Reason, Report, Schema }
+import fieldneeds { ByField, FieldPath, Notice, Reason, Report, Schema }
 import random
-import ./findings { Findings, expected_breaks, expected_notices }
+import ./findings { expected_breaks, expected_notices }
 import ./model { failures, registry_of }
 import ./worlds { narrowed, random_world }
 
@@ -25,7 +25,7 @@ test "a consumer is reported just where it would fail to read some record" {
   expect 500 < safe_count < 2500  // Both answers have to be common for this test to show much.
 }
 
-fn lists_in<T: Copy>(findings: Findings<T>) -> List<List<T>> {
+fn lists_in<T: Copy>(findings: ByField<T>) -> List<List<T>> {
   findings.values().flat_map(by_team => by_team.values())
 }
 

@@ -1,6 +1,6 @@
 // The cases that somebody reads before they're sent, which "add variant" has to warn of.
 import fieldneeds { Registry, Schema, case, optional, reads, required }
-import ./removals { free_lines }
+import ./helpers { free_lines }
 
 fn only_cards() -> Schema {
   Schema(:record([required("payment", :variant([case("card", [required("last4", :text)])]))]))

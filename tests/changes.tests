@@ -1,9 +1,9 @@
 import fieldneeds { Case, Change, FieldPath, Impact, Registry, Schema, Shape, Step, optional }
 import random
 import ./findings { expected_notices }
+import ./helpers { free_lines }
 import ./model { Team, failures, registry_of }
 import ./orders { consumers, current }
-import ./removals { free_lines }
 import ./worlds {
   alphabet, parts, positions, random_proposal, random_shape, random_world, shape_at,
 }

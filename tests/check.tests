@@ -1,13 +1,9 @@
 import fieldneeds { Reason, Registry, Schema, case, optional, reads, required }
+import ./helpers { rows }
 import ./orders { bank, card, consumers, current, with_field, without }
 
 fn breaks(registry: Registry, proposed: Schema) -> List<(Text, Text, List<Reason>)> {
-  var rows = List<(Text, Text, List<Reason>)>()
-  for path, broken in registry.check(proposed).breaks {
-    for consumer, reasons in broken { rows.push(("{path}", consumer, reasons)) }
-  }
-
-  rows
+  rows(registry.check(proposed).breaks)
 }
 
 test "the current schema is safe" { expect consumers().check(current()).is_safe() }

@@ -1,7 +1,7 @@
 // A slow model of a comparison. It walks the two shapes, takes its breaks and notices from the
 // model of a report, and uses none of the package's logic.
-import fieldneeds { Difference, FieldPath, Notice, Reason, Shape, Step, TypeName }
-import ./findings { Findings, expected_breaks, expected_notices }
+import fieldneeds { ByField, Difference, FieldPath, Notice, Reason, Shape, Step, TypeName }
+import ./findings { expected_breaks, expected_notices }
 import ./model { Team, failures }
 import ./worlds { Proposal, alphabet, parts, shape_at }
 
@@ -70,11 +70,11 @@ pub fn expected_differences(was: Shape, now: Shape, steps: [Step] = []) -> List<
   lines
 }
 
-fn findings_at<T: Copy>(findings: Findings<T>, steps: [Step], team: Str) -> List<T> {
+fn findings_at<T: Copy>(findings: ByField<T>, steps: [Step], team: Str) -> List<T> {
   findings.get(FieldPath { steps })?.get(team) else []
 }
 
-fn is_cut_off(breaks: Findings<Reason>, path: FieldPath, team: Str) -> Bool {
+fn is_cut_off(breaks: ByField<Reason>, path: FieldPath, team: Str) -> Bool {
   List.filled_by(path.steps.size, depth => depth).any(depth => {
     findings_at(breaks, path.steps[..depth], team).any(reason => {
       "{reason}".contains("never sent") or "{reason}".contains("but may get")
@@ -92,7 +92,7 @@ fn one_name_at_a_time(reasons: [Reason]) -> List<Reason> {
 // The ticket's three rules, for a reason that has at most one name.
 fn is_old(
   given: Proposal,
-  before: Findings<Reason>,
+  before: ByField<Reason>,
   path: FieldPath,
   team: Str,
   reason: Reason,
@@ -111,9 +111,9 @@ fn is_old(
 }
 
 // The proposed shape's old breaks, or its new ones.
-pub fn expected_part(given: Proposal, wants_old: Bool) -> Findings<Reason> {
+pub fn expected_part(given: Proposal, wants_old: Bool) -> ByField<Reason> {
   before = expected_breaks(given.teams, given.current)
-  var part: Findings<Reason> = Map()
+  var part: ByField<Reason> = Map()
   for path, broken in expected_breaks(given.teams, given.proposed) {
     for team, reasons in broken {
       var kept = List<Reason>(), names = List<Text>()
@@ -193,10 +193,10 @@ fn names_lost_by(line: Line, proposed: Shape) -> List<Text> {
   }
 }
 
-pub fn expected_newly_affected(given: Proposal) -> Findings<Notice> {
+pub fn expected_newly_affected(given: Proposal) -> ByField<Notice> {
   before = expected_notices(given.teams, given.current)
   differences = expected_differences(given.current, given.proposed)
-  var affected: Findings<Notice> = Map()
+  var affected: ByField<Notice> = Map()
   for path, told in expected_notices(given.teams, given.proposed) {
     for team, notices in told {
       earlier = findings_at(before, path.steps, team)

@@ -1,8 +1,9 @@
 // Whole comparisons, as they're printed.
-import fieldneeds { Comparison, Field, Registry, Schema, case, optional, reads, required }
+import fieldneeds { Comparison, Field, Registry, case, optional, reads, required }
+import ./helpers { record }
 
 fn compared(registry: Registry, current: [Field], proposed: [Field]) -> Comparison {
-  registry.compare(Schema(:record(current)), Schema(:record(proposed)))
+  registry.compare(record(current), record(proposed))
 }
 
 test "old faults are kept apart from new ones" {
@@ -208,7 +209,7 @@ test "a long-broken consumer doesn't make a release unsafe" {
     proposed,
   )
 
-  expect comparison.is_safe() and not registry.check(Schema(:record(proposed))).is_safe()
+  expect comparison.is_safe() and not registry.check(record(proposed)).is_safe()
   expect "{comparison}" == """
     Changes: none
     New breaks: none
@@ -235,7 +236,7 @@ test "text that becomes an enumeration sends nothing new to a fallback" {
     Mended: none
     """
 
-  expect "{registry.check(Schema(:record(closed)))}".contains(
+  expect "{registry.check(record(closed))}".contains(
     "Affected, but not broken:\n  currency: billing would fall back for USD\n"
   )
   expect "{compared(registry, closed, open)}" == """

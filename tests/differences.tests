@@ -2,13 +2,16 @@
 import fieldneeds { Case, Difference, Registry, Schema, Shape, case, optional, reads, required }
 import random
 import ./comparison_model { Line, expected_blame, expected_differences }
+import ./helpers { lines_under }
 import ./model { failures, registry_of }
 import ./worlds { random_proposal }
 
-// What's printed under the first heading, when there are no consumers.
+// With no consumers, the changes are all that's printed under the five headings.
 fn changes(current: Shape, proposed: Shape) -> List<Text> {
-  lines = "{Registry().compare(Schema(current), Schema(proposed))}".lines()
-  lines.filter_map(line => "{try line.strip_prefix("  ")}")
+  text = "{Registry().compare(Schema(current), Schema(proposed))}"
+  lines = lines_under("Changes", text)
+  expect text.lines().size == 5 + lines.size
+  lines
 }
 
 test "order is no difference, and a rename is two" {

@@ -1,9 +1,7 @@
 // A slow model of what a report says about each team. It works out reasons and notices from the
 // records that a shape allows, and uses none of the package's logic.
-import fieldneeds { Allowed, FieldPath, Kind, Notice, Reason, Shape, Step }
+import fieldneeds { Allowed, ByField, FieldPath, Kind, Notice, Reason, Shape, Step }
 import ./model { Access, Team, Value, failing_depth, failures, samples }
-
-pub type Findings<T> = Map<FieldPath, Map<Text, List<T>>>
 
 // No random shape or consumer has this name, so only open text can hold it.
 const stranger = "something else"
@@ -104,9 +102,9 @@ fn reasons_at(team: Team, records: [Value], steps: [Step]) -> List<Reason> {
   ]
 }
 
-pub fn expected_breaks(teams: [Team], shape: Shape) -> Findings<Reason> {
+pub fn expected_breaks(teams: [Team], shape: Shape) -> ByField<Reason> {
   records = samples(shape)
-  var breaks: Findings<Reason> = Map()
+  var breaks: ByField<Reason> = Map()
   for (path, name) in failures(teams, shape) {
     team = teams.first_where(team => team.name == name) else panic("only a team can fail")
     breaks.get_or_insert(path, Map())[name] = reasons_at(team, records, path.steps)
@@ -141,10 +139,10 @@ fn notice_at(team: Team, access: Access, records: [Value], depth: Int) -> Notice
   if others.is_empty() { none } else { :falls_back(others) }
 }
 
-pub fn expected_notices(teams: [Team], shape: Shape) -> Findings<Notice> {
+pub fn expected_notices(teams: [Team], shape: Shape) -> ByField<Notice> {
   records = samples(shape)
   broken = failures(teams, shape)
-  var notices: Findings<Notice> = Map()
+  var notices: ByField<Notice> = Map()
   for team in teams {
     for access in team.accesses {
       for depth in 0..=access.steps.size {

@@ -1,17 +1,9 @@
 // One line for a field that can go altogether, in place of one for each position inside it.
-import fieldneeds { Field, FieldPath, Read, Registry, Schema, case, optional, reads, required }
+import fieldneeds { FieldPath, Registry, Schema, case, optional, reads, required }
 import random
+import ./helpers { free_lines, only, record }
 import ./model { registry_of }
-import ./removals { free_lines }
 import ./worlds { random_world }
-
-fn only(consumer: Str, declared: List<Read>) -> Registry {
-  var registry = Registry()
-  registry.declare(consumer, declared)
-  registry
-}
-
-fn record(fields: [Field]) -> Schema { Schema(:record(fields)) }
 
 test "an unread record has one line, and the report's values still have its parts" {
   registry = only("billing", [reads("id", :text)])

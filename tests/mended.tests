@@ -2,13 +2,12 @@
 import fieldneeds { Registry, Schema, Shape, case, optional, reads, required }
 import random
 import ./comparison_model { expected_mended }
+import ./helpers { lines_under }
 import ./model { registry_of }
 import ./worlds { random_proposal }
 
 fn mended_lines(registry: Registry, current: Shape, proposed: Shape) -> List<Text> {
-  text = "{registry.compare(Schema(current), Schema(proposed))}"
-  listing = text.cut_text("Mended:\n").1 else return []
-  listing.lines().map(line => "{line.trim()}")
+  lines_under("Mended", "{registry.compare(Schema(current), Schema(proposed))}")
 }
 
 test "each mended consumer has a line, and one that breaks in another way has none" {

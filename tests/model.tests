@@ -1,6 +1,6 @@
 // A slow model, which makes the records that a shape allows and has a consumer try to read each.
 // It uses the package's types for its input, and none of the package's logic.
-import fieldneeds { Case, Field, FieldPath, Registry, Shape, Step, Understands, reads }
+import fieldneeds { FieldPath, Registry, Shape, Step, Understands, reads }
 import random
 
 // `blob` stands for a value of no known type.

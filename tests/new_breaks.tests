@@ -1,26 +1,21 @@
 // Which of a proposed schema's breaks are new.
-import fieldneeds { Comparison, Read, Registry, Schema, Shape, case, optional, reads, required }
+import fieldneeds { Schema, Shape, case, optional, reads, required }
 import random
 import ./comparison_model { expected_part }
+import ./helpers { compare_for_team }
 import ./model { registry_of }
 import ./worlds { random_proposal, tightened }
 
-fn compared(declared: List<Read>, current: Shape, proposed: Shape) -> Comparison {
-  var registry = Registry()
-  registry.declare("team", declared)
-  registry.compare(Schema(current), Schema(proposed))
-}
-
 test "a wrong type is old while its words stay the same" {
   declared = [reads(".", :integer)]
-  expect compared(declared, :values(["a"]), :values(["a", "b"])).is_safe()
-  expect compared(declared, :text, :values(["a"])).is_safe()
-  expect not compared(declared, :values(["a"]), :text).is_safe()
-  expect not compared(declared, :boolean, :text).is_safe()
+  expect compare_for_team(declared, :values(["a"]), :values(["a", "b"])).is_safe()
+  expect compare_for_team(declared, :text, :values(["a"])).is_safe()
+  expect not compare_for_team(declared, :values(["a"]), :text).is_safe()
+  expect not compare_for_team(declared, :boolean, :text).is_safe()
 }
 
 test "a narrowed type doesn't excuse a field that's made optional" {
-  comparison = compared(
+  comparison = compare_for_team(
     [reads("a", :text)],
     :record([required("a", :number)]),
     :record([optional("a", :integer)]),
@@ -32,19 +27,19 @@ test "a narrowed type doesn't excuse a field that's made optional" {
 
 test "any break is old at a field that the consumer needed and never got" {
   proposed: Shape = :record([optional("a", :boolean)])
-  expect compared([reads("a", :text)], :record([]), proposed).is_safe()
-  expect not compared([reads("a?", :text)], :record([]), proposed).is_safe()
+  expect compare_for_team([reads("a", :text)], :record([]), proposed).is_safe()
+  expect not compare_for_team([reads("a?", :text)], :record([]), proposed).is_safe()
 }
 
 test "a field that may be left out cuts nobody off, and nor does an unknown case" {
   full: Shape = :record([required("b", :text)])
-  expect not compared(
+  expect not compare_for_team(
     [reads("a.b", :text)],
     :record([optional("a", full)]),
     :record([optional("a", :record([]))]),
   ).is_safe()
 
-  expect not compared(
+  expect not compare_for_team(
     [reads(".", :cases(["a"])), reads(":a.b", :text)],
     :variant([case("a", [required("b", :text)]), case("other")]),
     :variant([case("a"), case("other")]),
@@ -53,7 +48,7 @@ test "a field that may be left out cuts nobody off, and nor does an unknown case
 
 test "reads that conflict at a record cut the consumer off from its fields" {
   declared = [reads(".", :text), reads("a", :text)]
-  expect compared(declared, :record([required("a", :text)]), :record([])).is_safe()
+  expect compare_for_team(declared, :record([required("a", :text)]), :record([])).is_safe()
 }
 
 test "the breaks are divided as the model divides them" {

@@ -1,15 +1,14 @@
 // The notices that a comparison gives.
-import fieldneeds { Notice, Read, Registry, Schema, Shape, case, reads }
+import fieldneeds { Notice, Read, Schema, Shape, case, reads }
 import random
 import ./comparison_model { expected_newly_affected }
+import ./helpers { compare_for_team }
 import ./model { registry_of }
 import ./worlds { random_proposal }
 
 // What one consumer is told about the whole record.
 fn told(declared: List<Read>, current: Shape, proposed: Shape) -> List<Notice> {
-  var registry = Registry()
-  registry.declare("team", declared)
-  affected = registry.compare(Schema(current), Schema(proposed)).newly_affected
+  affected = compare_for_team(declared, current, proposed).newly_affected
   affected.filter((path, _) => path.steps.is_empty()).values().flat_map(found => found["team"])
 }
 

@@ -1,13 +1,9 @@
 import fieldneeds { Case, Notice, Registry, Schema, Shape, case, optional, reads, required }
+import ./helpers { rows }
 import ./orders { bank, card, consumers, current, with_field, without }
 
 fn notices(registry: Registry, proposed: Schema) -> List<(Text, Text, List<Notice>)> {
-  var rows = List<(Text, Text, List<Notice>)>()
-  for path, affected in registry.check(proposed).notices {
-    for consumer, found in affected { rows.push(("{path}", consumer, found)) }
-  }
-
-  rows
+  rows(registry.check(proposed).notices)
 }
 
 test "there's no notice when everyone gets what they read" {

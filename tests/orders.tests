@@ -1,5 +1,5 @@
 // An order record and its consumers, for other tests to change.
-import fieldneeds { Case, Field, Registry, Schema, Shape, case, optional, reads, required }
+import fieldneeds { Case, Field, Registry, Schema, case, optional, reads, required }
 
 pub fn consumers() -> Registry {
   var registry = Registry()

@@ -1,12 +1,6 @@
 // Who still reads a field that could be removed.
 import fieldneeds { FieldPath, Registry, Schema, optional, reads, required }
-
-// What the report prints under its last heading.
-pub fn free_lines(registry: Registry, schema: Schema) -> List<Text> {
-  text = "{registry.check(schema)}"
-  listing = text.cut_text("Free to change:\n").1 else return []
-  listing.lines().map(line => "{line.trim()}")
-}
+import ./helpers { free_lines }
 
 test "a free removal names its readers once each, in order of name" {
   var registry = Registry()
