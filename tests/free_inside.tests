@@ -1,9 +1,10 @@
 // One line for a field that can go altogether, in place of one for each position inside it.
 import fieldneeds { FieldPath, Registry, Schema, case, optional, reads, required }
 import random
+import ./edits { changed, changed_inside }
 import ./helpers { free_lines, only, record }
-import ./model { registry_of }
-import ./worlds { random_world }
+import ./model { failing_teams, registry_of }
+import ./worlds { parts, positions, random_world, shape_at }
 
 test "an unread record has one line, and the report's values still have its parts" {
   registry = only("billing", [reads("id", :text)])
@@ -173,4 +174,33 @@ test "a free position has a line just when it's inside no field that has the end
   }
 
   expect left_out_count > 1000  // Lines have to be left out for this test to show much.
+}
+
+test "a removable field is free inside just when no real change inside it breaks anyone" {
+  var rng = random.new(7), free_count = 0, needed_count = 0
+  for _ in 0..2000 {
+    world = random_world(edit rng)
+    already_failing = failing_teams(world.teams, world.shape)
+    teams = world.teams.filter(team => not already_failing.has(team.name))
+
+    var expected = Set<FieldPath>()
+    for steps in positions(world.shape) {
+      removed = changed(world.shape, steps, :remove, :anything) else continue
+      field = shape_at(world.shape, steps)
+      if parts(field).is_empty() or not failing_teams(teams, removed).is_empty() { continue }
+
+      is_harmless = changed_inside(field).all(inner => {
+        after = changed(world.shape, steps, :change_type, inner) else panic("any type can change")
+        failing_teams(teams, after).is_empty()
+      })
+
+      if is_harmless { expected.add(FieldPath { steps }) } else { needed_count += 1 }
+    }
+
+    expect registry_of(teams).check(Schema(world.shape)).free_inside == expected
+    free_count += expected.size
+  }
+
+  // Both answers have to be common for this test to show much.
+  expect free_count > 100 and needed_count > 100
 }

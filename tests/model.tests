@@ -92,6 +92,10 @@ pub fn failures(teams: [Team], shape: Shape) -> Set<(FieldPath, Text)> {
   found
 }
 
+pub fn failing_teams(teams: [Team], shape: Shape) -> Set<Text> {
+  Set.of(failures(teams, shape).map(found => found.1))
+}
+
 pub fn registry_of(teams: [Team]) -> Registry {
   var registry = Registry()
   for team in teams {

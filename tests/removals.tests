@@ -1,6 +1,11 @@
 // Who still reads a field that could be removed.
-import fieldneeds { FieldPath, Registry, Schema, optional, reads, required }
+import fieldneeds { FieldPath, Impact, Registry, Schema, Shape, optional, reads, required }
+import random
+import ./edits { changed }
+import ./findings { expected_notices }
 import ./helpers { free_lines }
+import ./model { Team, registry_of }
+import ./worlds { random_world }
 
 test "a free removal names its readers once each, in order of name" {
   var registry = Registry()
@@ -52,4 +57,44 @@ test "a consumer that's already broken by a field's type still reads it" {
   schema = Schema(:record([optional("note", :boolean)]))
   expect registry.check(schema).broken_consumers() == ["mailer"]
   expect free_lines(registry, schema) == ["note: remove (still read by mailer)"]
+}
+
+// Removes a field, and lists the teams that would then look for it in vain without failing.
+fn left_without(teams: [Team], shape: Shape, path: FieldPath) -> List<Text> {
+  after = changed(shape, path.steps, :remove, :anything) else panic("only a field can be removed")
+  notices = expected_notices(teams, after)
+  told = notices.get(path) else return []
+  told.filter((_, found) => found.has(:never_sent)).keys().sorted()
+}
+
+test "a removal names just the consumers that would go without the field" {
+  var rng = random.new(6), seen = List<Impact>()
+  for _ in 0..1000 {
+    var world = random_world(edit rng)
+    rng.shuffle(edit world.teams)
+    registry = registry_of(world.teams)
+    schema = Schema(world.shape)
+
+    var named_as_free = Map<FieldPath, List<Text>>()
+    for impact in registry.impacts(schema) {
+      expected = if impact.change is :remove {
+        left_without(world.teams, world.shape, impact.path)
+      } else {
+        []
+      }
+
+      expect impact.still_read_by == expected
+      if impact.breaks.is_empty() and not expected.is_empty() {
+        named_as_free[impact.path] = expected
+      }
+
+      seen.push(impact)
+    }
+
+    expect registry.check(schema).still_read_by == named_as_free
+  }
+
+  // Both sorts of removal have to come up for this test to show much.
+  expect seen.any(impact => impact.still_read_by.size > 1 and impact.breaks.is_empty())
+  expect seen.any(impact => impact.still_read_by.size > 1 and not impact.breaks.is_empty())
 }
