@@ -2,7 +2,7 @@ import fieldneeds { ByField, FieldPath, Notice, Reason, Report, Schema }
 import random
 import ./findings { expected_breaks, expected_notices }
 import ./model { failures, registry_of }
-import ./worlds { narrowed, random_world }
+import ./worlds { narrowed, random_world, with_unread_fields }
 
 fn reported(report: Report) -> Set<(FieldPath, Text)> {
   var found = Set<(FieldPath, Text)>()
@@ -86,5 +86,8 @@ test "narrowing a schema, or adding a field that nobody reads, adds no break" (s
   world = random_world(edit rng)
   registry = registry_of(world.teams)
   before = reported(registry.check(Schema(world.shape)))
-  expect before.has_all(reported(registry.check(Schema(narrowed(edit rng, world.shape)))))
+
+  // Giving `anything` a type can show a break inside it, which only a comparison knows to be old.
+  narrower = narrowed(edit rng, world.shape, keeps_anything: true)
+  expect before.has_all(reported(registry.check(Schema(with_unread_fields(edit rng, narrower)))))
 }

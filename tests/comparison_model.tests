@@ -2,8 +2,8 @@
 // model of a report, and uses none of the package's logic.
 import fieldneeds { ByField, Difference, FieldPath, Notice, Reason, Shape, Step, TypeName }
 import ./findings { expected_breaks, expected_notices }
-import ./model { Team, failures }
-import ./worlds { Proposal, alphabet, parts, shape_at }
+import ./model { Team, alphabet, failures }
+import ./worlds { Proposal, parts, shape_at }
 
 pub type Line = (FieldPath, Difference)
 

@@ -1,6 +1,7 @@
 // Really making changes to a shape, so that a test can see whom they break.
 import fieldneeds { Case, Change, FieldPath, Shape, Step, optional }
-import ./worlds { alphabet, positions, shape_at }
+import ./model { alphabet }
+import ./worlds { positions, shape_at }
 
 // Really makes a change, at the end of `steps`, or returns none if there's no such change to make.
 // A changed type becomes `replacement`.

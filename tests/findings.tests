@@ -1,10 +1,7 @@
 // A slow model of what a report says about each team. It works out reasons and notices from the
 // records that a shape allows, and uses none of the package's logic.
 import fieldneeds { Allowed, ByField, FieldPath, Kind, Notice, Reason, Shape, Step }
-import ./model { Access, Team, Value, failing_depth, failures, samples }
-
-// No random shape or consumer has this name, so only open text can hold it.
-const stranger = "something else"
+import ./model { Access, Team, Value, alphabet, failing_depth, failures, samples, stranger }
 
 // Every value that some record has at a position.
 fn values_at(records: [Value], steps: [Step]) -> List<Value> {
@@ -47,7 +44,7 @@ fn kind_with(values: [Value]) -> Kind {
 fn allowed_by(team: Team, steps: [Step]) -> Allowed {
   var probes: List<Value> = [:blob, :boolean, :whole, :fraction]
   probes.append([:record([]), :list(:blob), :map(:blob)])
-  for name in ["a", "b", "c", stranger] { probes.append([:text(name), :case(name, :blob)]) }
+  for name in alphabet + [stranger] { probes.append([:text(name), :case(name, :blob)]) }
 
   understood = probes.filter(value => gets_past(team, steps, value))
   if understood.is_empty() { return :nothing }

@@ -3,6 +3,12 @@
 import fieldneeds { FieldPath, Registry, Shape, Step, Understands, reads }
 import random
 
+// The names in random shapes and reads. There are only three, so that they often meet.
+pub const alphabet: List<Text> = ["a", "b", "c"]
+
+// No random shape or consumer has this name, so only open text can hold it.
+pub const stranger = "something else"
+
 // `blob` stands for a value of no known type.
 pub type Value =
   | blob
@@ -25,7 +31,7 @@ pub fn samples(shape: Shape) -> List<Value> {
     :boolean => [:boolean]
     :integer => [:whole]
     :number => [:whole, :fraction]
-    :text => [:text("a"), :text("something else")]
+    :text => [:text("a"), :text(stranger)]
     :values(names) => names.map(name => Value.text(name))
     :list(item) => samples(item).map(value => Value.list(value))
     :map(item) => samples(item).map(value => Value.map(value))

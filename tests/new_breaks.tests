@@ -4,7 +4,7 @@ import random
 import ./comparison_model { expected_part }
 import ./helpers { compare_for_team }
 import ./model { registry_of }
-import ./worlds { random_proposal, tightened }
+import ./worlds { narrowed, random_proposal }
 
 test "a wrong type is old while its words stay the same" {
   declared = [reads(".", :integer)]
@@ -75,7 +75,7 @@ test "requiring fields, narrowing types and dropping names never gives a new bre
   var rng = random.new(9)
   for _ in 0..3000 {
     given = random_proposal(edit rng)
-    proposed = tightened(edit rng, given.current)
+    proposed = narrowed(edit rng, given.current)
     expect registry_of(given.teams).compare(Schema(given.current), Schema(proposed)).is_safe()
   }
 }

@@ -1,9 +1,7 @@
-// Random shapes and consumers. There are only three names, so that they often meet.
+// Random shapes and consumers.
 import fieldneeds { Case, Field, Shape, Step, Understands }
 import random { Rng }
-import ./model { Access, Team }
-
-pub const alphabet: List<Text> = ["a", "b", "c"]
+import ./model { Access, Team, alphabet }
 
 pub data World { shape: Shape, teams: List<Team> }
 
@@ -16,24 +14,6 @@ pub fn random_world(edit rng: Rng) -> World {
   })
 
   World { shape, teams }
-}
-
-// Only requires fields, narrows types and drops names.
-pub fn tightened(edit rng: Rng, shape: Shape) -> Shape {
-  match shape {
-    :anything => random_shape(edit rng, 2)
-    :text => if rng.below(2) == 0 { :values(some_names(edit rng)) } else { :text }
-    :list(item) => :list(tightened(edit rng, item))
-    :map(item) => :map(tightened(edit rng, item))
-    :variant(cases) => :variant(all_but_some(edit rng, cases)
-      .map(one => Case { name: one.name, payload: tightened(edit rng, one.payload) }))
-    :record(fields) => :record(fields.map(field => Field {
-      name: field.name,
-      shape: tightened(edit rng, field.shape),
-      is_optional: field.is_optional and rng.below(2) == 0,
-    }))
-    :boolean | :integer | :number | :values(_) => narrowed(edit rng, shape)
-  }
 }
 
 pub data Proposal { current: Shape, proposed: Shape, teams: List<Team> }
@@ -105,23 +85,30 @@ pub fn random_shape(edit rng: Rng, depth: Int) -> Shape {
   }
 }
 
-// Requires some fields, drops some values, cases and fractions, and adds fields that nobody reads.
-pub fn narrowed(edit rng: Rng, shape: Shape) -> Shape {
-  match shape {
+// Only requires fields, narrows types and drops names.
+pub fn narrowed(edit rng: Rng, shape: Shape, keeps_anything: Bool = false) -> Shape {
+  match map_parts(shape, part => narrowed(edit rng, part, keeps_anything)) {
+    :anything if not keeps_anything => random_shape(edit rng, 2)
     :number => if rng.below(2) == 0 { :integer } else { :number }
+    :text => if rng.below(2) == 0 { :values(some_names(edit rng)) } else { :text }
     :values(names) => :values(all_but_some(edit rng, names))
-    :list(item) => :list(narrowed(edit rng, item))
-    :map(item) => :map(narrowed(edit rng, item))
-    :variant(cases) => :variant(all_but_some(edit rng, cases)
-      .map(one => Case { name: one.name, payload: narrowed(edit rng, one.payload) }))
+    :variant(cases) => :variant(all_but_some(edit rng, cases))
+    :record(fields) => :record(fields.map(field => Field {
+      ..field,
+      is_optional: field.is_optional and rng.below(2) == 0,
+    }))
+    other => other
+  }
+}
+
+// Gives each record one more field, which nobody reads.
+pub fn with_unread_fields(edit rng: Rng, shape: Shape) -> Shape {
+  match map_parts(shape, part => with_unread_fields(edit rng, part)) {
     :record(fields) => :record(
-      fields.map(field => Field {
-        name: field.name,
-        shape: narrowed(edit rng, field.shape),
-        is_optional: field.is_optional and rng.below(2) == 0,
-      }) + [Field { name: "new", shape: random_shape(edit rng, 1), is_optional: rng.below(2) == 0 }]
+      fields
+        + [Field { name: "new", shape: random_shape(edit rng, 1), is_optional: rng.below(2) == 0 }]
     )
-    else => shape
+    other => other
   }
 }
 
@@ -153,6 +140,17 @@ pub fn parts(shape: Shape) -> List<(Step, Shape)> {
     :list(item) => [(:item, item)]
     :map(item) => [(:entry, item)]
     else => []
+  }
+}
+
+// Replaces each shape that's one step inside this one.
+fn map_parts(shape: Shape, replaced: fn(Shape) -> Shape) -> Shape {
+  match shape {
+    :record(fields) => :record(fields.map(field => Field { ..field, shape: replaced(field.shape) }))
+    :variant(cases) => :variant(cases.map(one => Case { ..one, payload: replaced(one.payload) }))
+    :list(item) => :list(replaced(item))
+    :map(item) => :map(replaced(item))
+    else => shape
   }
 }
 
