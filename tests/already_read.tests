@@ -31,7 +31,7 @@ test "the unsent cases that are read are named once each, and one that's only li
   expect free_lines(registry, only_cards()) == [line]
 }
 
-test "a caller gets the names as values, wherever a new case is free" {
+test "a caller gets the cases that are already read as values, wherever a new case is free" {
   var registry = early_readers()
   expect registry.check(only_cards()).already_read.map((path, cases) => ("{path}", cases))
     == [("payment", ["gift card", "wallet"])]
@@ -40,7 +40,7 @@ test "a caller gets the names as values, wherever a new case is free" {
   expect registry.check(only_cards()).already_read.is_empty()
 }
 
-test "an enumeration has no cases to wait for" {
+test "an enumeration has no cases that are already read" {
   var registry = Registry()
   registry.declare("legacy", [reads("status:held", :anything)])
   expect free_lines(registry, Schema(:record([required("status", :values(["paid"]))])))

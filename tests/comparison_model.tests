@@ -89,7 +89,9 @@ fn one_name_at_a_time(reasons: [Reason]) -> List<Reason> {
   })
 }
 
-// The ticket's three rules, for a reason that has at most one name.
+// A break is old if the team had it in the same words, was cut off from there or never got that
+// field, or breaks on a type or a name where the type was only narrowed. The reason has at most one
+// name.
 fn is_old(
   given: Proposal,
   before: ByField<Reason>,

@@ -110,7 +110,7 @@ fn debug() -> Schema {
   record([optional("debug", :record([required("host", :text)]))])
 }
 
-test "nor has it if a field that could be added to it would" {
+test "a field has no ending if a field that could be added to it would break a reader" {
   expect free_lines(only("audit", [reads("debug?.port?", :integer)]), debug())
     == ["debug.host: remove, make optional, change type", "debug: remove (still read by audit)"]
 }
@@ -141,7 +141,7 @@ test "a variant has no ending if a reader has no fallback for a new case" {
     == ["payment: remove (still read by billing), add variant, any change inside it"]
 }
 
-test "nor has it if a reader needs something of a case that isn't sent yet" {
+test "a variant has no ending if a reader needs something of a case that isn't sent yet" {
   line: Text = "payment: remove (still read by fraud), add variant (already read: wallet)"
   expect free_lines(only("fraud", [reads("payment?:wallet.id", :text)]), card_or_bank())
     == [line] + lines_inside_payment

@@ -36,7 +36,7 @@ test "the dropped names from all of a consumer's lists make one notice" {
     == [:no_longer_gets(["b", "c"])]
 }
 
-test "a dropped case that's read is left out, and the others stay" {
+test "a notice of lost names leaves out a dropped case that's read, and keeps the others" {
   declared = [reads(".", :cases(["a", "b", "c"])), reads(each(":b", ":b.id?"), :anything)]
   expect told(declared, :variant([case("a"), case("b"), case("c")]), :variant([case("a")]))
     == [:no_longer_gets(["c"])]
@@ -64,7 +64,7 @@ test "no change of type loses a listed case" {
   expect told(declared, each(:anything, :text, :values(["a", "b"])), :variant([case("a")])) == []
 }
 
-test "the notices are those that the model gives" {
+test "a comparison's notices are those that the model gives" {
   var rng = random.new(11), seen = List<List<Notice>>()
   for _ in 0..3000 {
     given = random_proposal(edit rng)

@@ -11,16 +11,16 @@ test "there's no notice when everyone gets what they read" {
   expect notices(consumers(), without("legacy_code")) == []
 }
 
-test "a consumer that tolerates a removal is still named" {
+test "a consumer that tolerates a removal gets a notice" {
   expect notices(consumers(), without("note")) == [("note", "mailer", [:never_sent])]
 }
 
-test "so is one that reads inside a dropped case" {
+test "a consumer that reads inside a dropped case gets a notice" {
   expect notices(consumers(), with_field(required("payment", :variant([bank()]))))
     == [("payment:card", "fraud", [:never_sent])]
 }
 
-test "so is one whose fallback would be used" {
+test "a consumer whose fallback would be used gets a notice" {
   expect notices(consumers(), with_field(required("payment", :variant([card(), case("cash")]))))
     == [("payment", "mailer", [:falls_back(["cash"])])]
   expect notices(consumers(), with_field(required("status", :values(["paid", "held"]))))

@@ -58,7 +58,7 @@ test "a report's text doesn't depend on the order of the consumers, or of their 
   expect "{registry_of(shuffled).check(schema)}" == "{registry_of(world.teams).check(schema)}"
 }
 
-test "a comparison's text doesn't depend on those orders either" (seed: u64) {
+test "a comparison's text doesn't depend on the order of the consumers or reads" (seed: u64) {
   var rng = random.new(seed)
   given = random_proposal(edit rng)
   var shuffled = copy given.teams
