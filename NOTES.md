@@ -15,32 +15,39 @@ None.
 9. A consumer is never said to fall back for a case that it reads, or reads inside.
 10. A consumer that can read every record of the current schema, but not of the proposed one, has a new break, and a listed change names it.
 11. A comparison's new and old breaks together are just those of the proposed schema judged alone, and none is both.
-12. Requiring fields, narrowing types and dropping names never gives a new break.
+12. A proposal that has only narrowings, as README.md defines them, never gives a new break.
 13. A consumer that was told that it would fall back for any unknown text is never newly said to fall back at that position.
 14. A consumer that lists a name which is dropped, or left out when text becomes an enumeration, is told of that loss, unless it has a new break or the wrong type there.
 
 ## Other rules
-- `check` judges a schema by itself, so a consumer that was already broken is reported again. Only `compare` tells new breaks from old.
-- Until a case is sent, `add_variant` can be free at its variant, even if a consumer already reads inside that case. The case is then named as already read, even if that consumer is broken at the variant or cut off from it.
-- A need inside a field keeps the ending off its line, even if that consumer is already broken there. A read that takes the field itself for the wrong type never gets inside, so it only keeps the ending off a variant, and only by keeping "add variant" off its line.
-- What a consumer understands is a type, or the names in an enumeration or a variant. Ranges of numbers and formats of text can't be declared.
-- Null is the same as absent. So a consumer that tolerates absence is taken to tolerate null, and a null item in a list or a map can only be described as `:anything`.
-- Records, maps and variants are different kinds. Reading `labels.env?` from a map breaks, and so does reading `payment.amount` when every case has an amount.
-- A fault is reported once, at the outermost position. A missing record isn't repeated for each field inside it.
-- All of a consumer's reads apply. If one tolerates absence or has a fallback and another doesn't, the stricter one decides. Reads that contradict each other are accepted, and show up as a conflict.
+
+### Reads and schemas
+- All of a consumer's reads apply, and the stricter one decides whether it tolerates absence or has a fallback. Reads that contradict each other, even two lists of values with none in common, are accepted. They show up as a conflict, which counts as the wrong type.
 - Reading inside one case implies a fallback for the others, unless the consumer also declares `:cases(names)` there.
-- An obligation inside a case stays even if another consumer rules that case out, or else it would appear when that consumer withdrew.
-- A consumer that breaks at a path gets no notice for the same path, apart from a comparison's "would no longer get".
-- Only an `_or_other` read gets a notice that it would fall back, and each is judged by its own list of names. So a consumer can have several at one path. The cases in rule 9 are left out of each, and a notice with no name left isn't given.
-- For a consumer that's already broken at a position, `impacts` only says whether the change goes against its reads there. Not being named doesn't mean that it's mended.
-- If a shape has several faults, `Schema(shape)` fails with the first that's written, taking a position's own names before anything inside it.
+- Null is the same as absent. So a consumer that tolerates absence is taken to tolerate null, and a null item in a list or a map can only be described as `:anything`.
 - Names are compared byte for byte. In a quoted name, half a surrogate pair, such as `\ud800`, is read as U+FFFD.
+- If a shape has several faults, `Schema(shape)` fails with the first that's written, taking a position's own names before anything inside it.
+- An obligation inside a case stays even if another consumer rules that case out, or else it would appear when that consumer withdrew.
+
+### Reports and impacts
+- A break or a notice is given once, at the outermost position. A missing record isn't repeated for each field inside it.
+- A report gives a consumer no notice at a position where it breaks. So once it's mended, any notice that it has there is new.
+- Only an `_or_other` read gets a notice that it would fall back, and each is judged by its own list of names. So a consumer can have several at one position.
+- For a consumer that's already broken at a position, `impacts` only says whether the change goes against its reads there. Not being named doesn't mean that it's mended.
+- The worst form of `change_type` is a change to `:anything`, and that of `add_variant` is a name that the consumer doesn't know. A milder one may break fewer than `impacts` names.
+- A case is named as already read even if its reader is broken at the variant or cut off from it. A name that's only listed doesn't count.
+- A field is in `free_inside` just when it's free to remove, it has a position inside, it's free to gain a case if it's a variant, and nobody needs anything inside it to be there or to have some type.
+- Such a need counts even if it's of a field or a case that isn't sent yet, or its consumer is already broken there. A read that takes the field itself for the wrong type never gets inside, so it needs nothing there.
+
+### Comparisons
+- Order is no difference. Nothing more is listed for or inside what was added, removed, gained or dropped, nor inside a changed type.
+- A new break's cause is the change at its position that its reason is about, or else the added field or gained case that it's at or inside. Where a type changes to an enumeration or a variant, no names are gained or dropped, so that change is the cause of a break for a name.
+- Names with no fallback are judged one at a time, so one line may be split between the new and the old breaks.
+- A break's words don't have the names in a wrong type. So a consumer that needs an integer and gets an enumeration has no new break when that gains a value.
+- A fallback name is old if any of the consumer's notices at that position had it, or by rule 13. Each new notice keeps its own list of names, and two that are left with the same names are given once.
+- "Would no longer get" is given with or without a fallback, and is withheld only where the proposal leaves the consumer with a new break or the wrong type. It leaves out a case that the consumer reads or reads inside, which has its own notice.
+
+### Order and text
+- A report's and a comparison's lists of consumers are in order of name, once each. So are an impact's `still_read_by` and the cases that are already read.
+- The text of a report or a comparison is sorted, so it doesn't depend on the order of the declarations. Mended has a line for each consumer at each position.
 - A printed name has its control characters, line breaks and direction marks escaped, as in JSON.
-- The text of a report or a comparison is sorted, so it doesn't depend on the order of the declarations.
-- A break's words don't have the names in a wrong type. So a consumer that needs an integer and gets an enumeration has no new break when that gains a value. One wrong type in place of another is a new break, unless it's a narrowing.
-- Where a type changes to an enumeration or a variant, that change is the cause of a new break for a name. No names are gained or dropped there.
-- Only a consumer's breaks under the proposed schema can withhold "would no longer get". Reads that contradict each other count as the wrong type, even two lists of values with none in common.
-- A fallback name is old if any of the consumer's notices at that position had it, or was for any unknown text. Each new notice keeps its own list of names, and two that are left with the same names are given once.
-- A consumer that broke at a position had no notice there in the current schema's report. So once it's mended, any notice that it has there is new.
-- Mended has a line for each consumer at each position.
-- A consumer that broke inside a dropped case, or inside a removed field that it can do without, is listed as mended. Its notice tells of the loss.
